@@ -1,0 +1,37 @@
+// The text of requests. README.md describes it.
+import ./report { Report }
+
+// This fits in one packet on any ordinary network.
+pub const max_datagram_size = 1_200
+
+pub type Request = report(Report)
+
+// Why a request is refused. The reply is ERR and the case's name.
+pub type Refusal =
+  | syntax  // It has too many words, or too few.
+  | square
+  | beacon
+  | band
+  | time
+  | signal
+  | down  // The store failed. It's safe to send the request again.
+
+// Returns none for a datagram that isn't a request at all.
+pub fn parse(datagram: [u8]) -> Request? fails Refusal {
+  words = (try datagram.utf8()).words().list()
+  match words {
+    ["REPORT", ..] => :report(parse_report(words[1..]))
+    else => none
+  }
+}
+
+fn parse_report(words: [Str]) -> Report fails Refusal {
+  [listener, beacon, band, time, signal] = words else fail :syntax
+  Report {
+    listener: report.parse_square(listener) else fail :square,
+    beacon: report.parse_beacon_name(beacon) else fail :beacon,
+    band: report.parse_band(band) else fail :band,
+    time: report.parse_time(time) else fail :time,
+    signal: report.parse_signal(signal) else fail :signal,
+  }
+}

@@ -1,0 +1,36 @@
+fn report_of(line: Str) -> Report {
+  some(:report(parsed)) = parse(line) else panic("the line is a report")
+  parsed
+}
+
+test "every spelling of a reception gives the same report" {
+  line = each(
+    "REPORT IO91 K1ABC/B 20m 2027-03-01T09:00:00Z -12",
+    "REPORT io91wm k1abc/b 20M 2027-03-01T10:00:00+01:00 -012\r\n",
+    " REPORT  IO91\tK1ABC/B 20m 2027-03-01T09:00:00.999Z -12   ",
+  )
+  expect report_of(line)
+    == Report { listener: "IO91", beacon: "K1ABC/B", band: "20m", time: 1_803_891_600, signal: -12 }
+}
+
+test "a refusal names the part that's wrong" {
+  square = each("IO9", "IS91", "IO91w", "IO91wy", "IO91wm00", "9191", "IOéwm")
+  expect parse("REPORT {square} A 20m 2027-03-01T09:00:00Z 0") fails :square
+  expect parse("REPORT IO91 A_B 20m 2027-03-01T09:00:00Z 0") fails :beacon
+  expect parse("REPORT IO91 {"A".repeat(33)} 20m 2027-03-01T09:00:00Z 0") fails :beacon
+  expect parse("REPORT IO91 A 20,m 2027-03-01T09:00:00Z 0") fails :band
+  expect parse("REPORT IO91 A 20m 2027-02-30T09:00:00Z 0") fails :time
+  expect parse("REPORT IO91 A 20m 1969-12-31T23:59:59.5Z 0") fails :time
+  expect parse("REPORT IO91 A 20m 2027-03-01T09:00:00Z 1000") fails :signal
+  expect parse("REPORT IO91 A 20m 2027-03-01T09:00:00Z") fails :syntax
+  expect parse("REPORT IO91 A 20m 2027-03-01T09:00:00Z 0 0") fails :syntax
+}
+
+test "replies and noise aren't requests" {
+  expect parse(each("", "OK\n", "DUPLICATE\n", "ERR syntax\n", "GET / HTTP/1.1")) is none
+  expect parse([0xff, 0xfe]) is none
+}
+
+test "no datagram makes the parser panic" (rest: List<u8>) {
+  _ = parse(concat(["REPORT ", rest])) catch _ { none }
+}

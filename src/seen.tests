@@ -1,0 +1,37 @@
+const heard = Report { listener: "IO91", beacon: "A", band: "20m", time: 1_000, signal: -12 }
+
+fn seen_with_key(byte: u8) -> Seen {
+  var seen = Seen()
+  seen.offer_hash_key([byte; 16])
+  seen
+}
+
+test "a report is a duplicate only if every part matches" {
+  var seen = seen_with_key(1)
+  expect seen.add(heard)
+  other = each(
+    Report { ..heard, listener: "IO92" },
+    Report { ..heard, beacon: "B" },
+    Report { ..heard, band: "40m" },
+    Report { ..heard, time: 1_001 },
+    Report { ..heard, signal: -11 },
+  )
+  expect seen.bucket_key(other).1 != seen.bucket_key(heard).1
+  expect seen.add(other)
+  expect not seen.add(heard) and not seen.add(other)
+}
+
+test "the hash depends on the key, and the first key stays" {
+  var seen = seen_with_key(1)
+  expect seen.bucket_key(heard) != seen_with_key(2).bucket_key(heard)
+  seen.offer_hash_key([2; 16])
+  expect seen.bucket_key(heard) == seen_with_key(1).bucket_key(heard)
+}
+
+test "a report whose hash collides with another's isn't dropped" {
+  var seen = seen_with_key(1)
+  other = Report { ..heard, signal: 3 }
+  seen.buckets.put(seen.bucket_key(heard), Bucket { reports: [other] })
+  expect seen.add(heard)
+  expect seen.buckets.get(seen.bucket_key(heard))?.reports == [other, heard]
+}
