@@ -1,4 +1,4 @@
-// collector --listen HOST:PORT [--data FOLDER]
+// collector --listen HOST:PORT --beacons FILE [--data FOLDER]
 //
 // Collects reports of beacons over UDP, and merges them into band openings.
 import cli
@@ -11,11 +11,13 @@ import server/config
 import server/rules
 import server/saved_state
 import server/saved_state_disk
+import ./beacons { Beacons }
 import ./state { database }
 import ./talk
 
 data Options is cli.Cli {
   listen: net.Address,  // where reports and queries arrive, by UDP
+  beacons: cli.File,    // the list of beacons, in JSON
   data: cli.File?,      // the folder that holds the openings (data by default)
 }
 
@@ -25,14 +27,14 @@ fn choose_hash_key() {
   database.change(rules.no_caller(), (state, _) => state.offer_hash_key(key))
 }
 
-fn run(address: net.Address) {
+fn run(address: net.Address, network: Beacons) {
   choose_hash_key()
   _serving = serving.begin()
   socket = net.listen_udp(address.host, address.port)
   Console.line("listening on {address}")
   was_told_to_stop = tasks.cancel_when(
     () => {
-      talk.serve(socket)
+      talk.serve(socket, network)
       tasks.is_canceled()
     },
     () => { _ = Signal.wait_for_term() },
@@ -45,10 +47,11 @@ fn run(address: net.Address) {
 fn main() {
   system.private_file_modes()  // The data holds the hash key, which other users mustn't read.
   options = cli.read<Options>("collector")
+  network = beacons.load(options.beacons.path())
   data: Path = options.data?.path() else "data"
   with Log = logging.JsonLogger.new() {
     with saved_state.Store = saved_state_disk.open_in(database, data) {
-      database.upkeep().run(() => run(options.listen))
+      database.upkeep().run(() => run(options.listen, network))
     }
   }
 }

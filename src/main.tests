@@ -1,14 +1,27 @@
 // These tests run the real main on a simulated network, disk and clock.
 import tasks
 import server/scenarios {
-  checkpoint, power_loss, send_sigterm, set_disk_fault, start, udp_connect_to, write_bytes,
+  checkpoint, power_loss, send_sigterm, set_disk_fault, start, start_command, udp_connect_to,
+  write_bytes,
 }
 
 with scenarios
 
+const beacon_list = `
+  [
+    { "name": "ALPHA", "square": "FN31", "band": "20m", "cycle_seconds": 60 },
+    { "name": "BRAVO", "square": "JO62", "band": "40m", "cycle_seconds": 180 }
+  ]
+  `
+
 // A scene begins just after 09:00 on 2027-03-01.
 fn with_server(scene: fn()) {
-  scenarios.run(main, settings: ["--listen", "127.0.0.1:8090"], scene)
+  scenarios.run(
+    main,
+    settings: ["--listen", "127.0.0.1:8090", "--beacons", "beacons.json"],
+    files: [("beacons.json", beacon_list)],
+    scene,
+  )
 }
 
 // Returns the reply, which is empty if none arrives within a second.
@@ -54,6 +67,28 @@ test "a report that can't be saved can be sent again" {
     expect hear("09:00:00") == "ERR down\n"
     set_disk_fault(:ok)
     expect hear("09:00:00") == "OK\n"
+  })
+}
+
+test "a report has to name a listed beacon, on that beacon's band" {
+  with_server(() => {
+    expect send("REPORT IO91 ZULU 20m 2027-03-01T09:00:00Z -12") == "ERR beacon\n"
+    expect send("REPORT IO91 BRAVO 20m 2027-03-01T09:00:00Z -12") == "ERR band\n"
+    expect send("REPORT IO91 BRAVO 40m 2027-03-01T09:00:00Z -12") == "OK\n"
+  })
+}
+
+test "the server doesn't start with a bad list of beacons" {
+  (list, complaint) = each(
+    (beacon_list.replace("BRAVO", "ALPHA"), "ALPHA is listed twice"),
+    (beacon_list.replace("FN31", "ZZ31"), "must be a grid square"),
+    (beacon_list.replace("180", "0"), "cycle_seconds"),
+  )
+  scenarios.run(main, autostart: false, files: [("beacons.json", list)], () => {
+    since = checkpoint()
+    command = start_command("--listen 127.0.0.1:8090 --beacons beacons.json")
+    expect command.wait_for_exit(1s) == 2
+    expect since.was_logged(complaint)
   })
 }
 

@@ -1,20 +1,11 @@
 // The text of requests. README.md describes it.
+import ./refusal { Refusal }
 import ./report { Report }
 
 // This fits in one packet on any ordinary network.
 pub const max_datagram_size = 1_200
 
 pub type Request = report(Report)
-
-// Why a request is refused. The reply is ERR and the case's name.
-pub type Refusal =
-  | syntax  // It has too many words, or too few.
-  | square
-  | beacon
-  | band
-  | time
-  | signal
-  | down  // The store failed. It's safe to send the request again.
 
 // Returns none for a datagram that isn't a request at all.
 pub fn parse(datagram: [u8]) -> Request? fails Refusal {

@@ -4,7 +4,9 @@ import logging
 import net
 import tasks
 import server/rules
-import ./protocol { Refusal }
+import ./beacons { Beacons }
+import ./refusal { Refusal }
+import ./protocol
 import ./report { Report }
 import ./state { database }
 
@@ -12,11 +14,11 @@ data Datagram { sender: net.Peer, bytes: List<u8> }
 
 // Gives each datagram a task of its own, so that many reports can share one sync of the disk.
 // Returns when it's canceled, or if the socket fails.
-pub fn serve(socket: net.Socket) {
+pub fn serve(socket: net.Socket, network: Beacons) {
   tasks.workers<Datagram>(
     limits: tasks.request_limits,
     () => next_datagram(socket),
-    datagram => handle_datagram(socket, datagram),
+    datagram => handle_datagram(socket, network, datagram),
   )
 }
 
@@ -29,8 +31,8 @@ fn next_datagram(socket: net.Socket) -> tasks.Next<Datagram> {
   }
 }
 
-fn handle_datagram(socket: net.Socket, datagram: Datagram) {
-  reply = reply_to(datagram.bytes) else return
+fn handle_datagram(socket: net.Socket, network: Beacons, datagram: Datagram) {
+  reply = reply_to(network, datagram.bytes) else return
 
   // The sender's address may be forged, so a longer reply would help to flood someone else.
   if reply.size > datagram.bytes.size { return }
@@ -40,10 +42,10 @@ fn handle_datagram(socket: net.Socket, datagram: Datagram) {
 }
 
 // Only requests get a reply, since two servers that answered each other's errors would never stop.
-fn reply_to(datagram: [u8]) -> Text? {
+fn reply_to(network: Beacons, datagram: [u8]) -> Text? {
   {
     match try protocol.parse(datagram) {
-      :report(report) => some(record(report))
+      :report(report) => some(record(network, report))
     }
   } catch e {
     refusal: Refusal = match e {
@@ -59,7 +61,8 @@ fn reply_to(datagram: [u8]) -> Text? {
 }
 
 // Returns the reply, once the report is on disk.
-fn record(report: Report) -> Text {
+fn record(network: Beacons, report: Report) -> Text {
+  _ = beacons.sender_of(network, report)
   match database.change(rules.no_caller(), (state, _) => state.record(report)) {
     :accepted => "OK\n"
     :duplicate => {

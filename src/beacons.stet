@@ -1,0 +1,34 @@
+// The network's beacons, as the operator lists them.
+import json { Json }
+import settings
+import ./refusal { Refusal }
+import ./report { Band, BeaconName, Report, Square }
+
+// In seconds, up to a year.
+pub type Cycle = Int where 1 <= it <= 366 * 86_400
+
+pub data Beacon is Json { name: BeaconName, square: Square, band: Band, cycle_seconds: Cycle }
+
+pub type Beacons = Map<BeaconName, Beacon>
+
+pub fn load(file: Path) -> Beacons { by_name(settings.json_file<List<Beacon>>(file)) }
+
+fn by_name(list: [Beacon]) -> Beacons {
+  var beacons = Beacons()
+  for beacon in list {
+    if beacons.has(beacon.name) {
+      fail settings.invalid("--beacons", "the beacon {beacon.name} is listed twice")
+    }
+
+    beacons[beacon.name] = beacon
+  }
+
+  beacons
+}
+
+// Returns the beacon that the report says was heard.
+pub fn sender_of(beacons: Beacons, report: Report) -> Beacon fails Refusal {
+  beacon = beacons.get(report.beacon) else fail :beacon
+  if beacon.band != report.band { fail :band }
+  beacon
+}

@@ -1,0 +1,9 @@
+// Why a request is refused. The reply is ERR and the case's name.
+pub type Refusal =
+  | syntax  // It has too many words, or too few.
+  | square
+  | beacon  // No such beacon is listed.
+  | band    // It isn't a band, or isn't the one that the beacon sends on.
+  | time
+  | signal
+  | down  // The store failed. It's safe to send the request again.
