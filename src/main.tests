@@ -1,7 +1,7 @@
 // These tests run the real main on a simulated network, disk and clock.
 import tasks
 import server/scenarios {
-  checkpoint, power_loss, send_sigterm, set_disk_fault, start, start_command, udp_connect_to,
+  checkpoint, power_loss, send_sigterm, set_disk_fault, start, start_command, udp_connect_to, wait,
   write_bytes,
 }
 
@@ -67,6 +67,29 @@ test "a report that can't be saved can be sent again" {
     expect hear("09:00:00") == "ERR down\n"
     set_disk_fault(:ok)
     expect hear("09:00:00") == "OK\n"
+  })
+}
+
+test "an opening is logged once, and again if a late report revises it" {
+  with_server(() => {
+    since = checkpoint()
+    expect hear("08:59:00") == "OK\n"
+    expect hear("09:00:00") == "OK\n"
+    expect hear("08:58:00") == "OK\n"
+    [opened, revised] = since.log_lines() else panic("two lines are logged")
+    expect opened.contains(`"msg":"opening opened","from":"FN31","to":"IO91","band":"20m"`)
+    expect revised.contains(`"msg":"opening revised"`)
+    expect revised.contains(`"first_heard":"2027-03-01T08:58:00.000Z"`)
+  })
+}
+
+test "a report from the future is refused, and can be sent when its time comes" {
+  with_server(() => {
+    expect hear("09:01:00") == "OK\n"
+    expect hear("09:02:00") == "ERR future\n"
+    expect send("REPORT IO91 ALPHA 20m 9999-12-31T23:59:59Z -12") == "ERR future\n"
+    wait(1m)
+    expect hear("09:02:00") == "OK\n"
   })
 }
 

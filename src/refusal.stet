@@ -5,5 +5,6 @@ pub type Refusal =
   | beacon  // No such beacon is listed.
   | band    // It isn't a band, or isn't the one that the beacon sends on.
   | time
+  | future  // Its time is too far ahead of the clock.
   | signal
   | down  // The store failed. It's safe to send the request again.

@@ -1,10 +1,13 @@
 // All that the collector saves, and what a report does to it.
 import server/saved_state
 import server/store
+import ./beacons { Beacon }
+import ./openings { Openings }
+import ./refusal { Refusal }
 import ./report { Report }
 import ./seen { HashKey, Seen }
 
-pub type State { seen: Seen = Seen() }
+pub type State { seen: Seen = Seen(), pub readonly openings: Openings = Openings() }
 
 pub State is store.Tables
 
@@ -16,8 +19,14 @@ pub State is saved_state.Stored {
 
 pub fn State.offer_hash_key(edit self, key: HashKey) { @seen.offer_hash_key(key) }
 
-pub type Outcome = accepted | duplicate
+// How many seconds ahead of ours a listener's clock may be.
+const clock_tolerance = 60
 
-pub fn State.record(edit self, report: Report) -> Outcome {
-  if @seen.add(report) { :accepted } else { :duplicate }
+pub type Outcome = accepted(openings.Change) | duplicate
+
+pub fn State.record(edit self, report: Report, beacon: Beacon, now: Moment) -> Outcome
+    fails Refusal {
+  if report.time > now.seconds() + clock_tolerance { fail :future }
+  if not @seen.add(report) { return :duplicate }
+  :accepted(@openings.add(report, beacon))
 }

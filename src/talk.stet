@@ -5,6 +5,7 @@ import net
 import tasks
 import server/rules
 import ./beacons { Beacons }
+import ./events
 import ./refusal { Refusal }
 import ./protocol
 import ./report { Report }
@@ -62,16 +63,14 @@ fn reply_to(network: Beacons, datagram: [u8]) -> Text? {
 
 // Returns the reply, once the report is on disk.
 fn record(network: Beacons, report: Report) -> Text {
-  _ = beacons.sender_of(network, report)
-  match database.change(rules.no_caller(), (state, _) => state.record(report)) {
-    :accepted => "OK\n"
+  beacon = beacons.sender_of(network, report)
+  match database.change(rules.no_caller(), (state, tx) => state.record(report, beacon, tx.now)) {
+    :accepted(change) => {
+      events.log_change(change)
+      "OK\n"
+    }
     :duplicate => {
-      logging.info("duplicate dropped", [
-        ("listener", "{report.listener}"),
-        ("beacon", "{report.beacon}"),
-        ("band", "{report.band}"),
-        ("time", "{Moment.from_seconds(report.time)}"),
-      ])
+      events.log_duplicate(report)
       "DUPLICATE\n"
     }
   }
