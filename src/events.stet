@@ -1,6 +1,7 @@
 // The log's lines about reports and openings.
 import logging
-import ./openings { Change, Channel, Id, Opening }
+import server/saved_state { Tx }
+import ./openings { Change, Channel }
 import ./report { Report }
 
 pub fn log_duplicate(report: Report) {
@@ -12,21 +13,11 @@ pub fn log_duplicate(report: Report) {
   ])
 }
 
-pub fn log_change(change: Change) {
-  match change.kind {
-    :opened => log_opening("opening opened", change.id, change.opening)
-    :revised => log_opening("opening revised", change.id, change.opening)
-    :continued => {}
-  }
-}
-
-fn log_opening(message: LogLine, id: Id, opening: Opening) {
-  (Channel { from, to, band }, first_heard) = id
-  logging.info(message, [
-    ("from", "{from}"),
-    ("to", "{to}"),
-    ("band", "{band}"),
-    ("first_heard", "{Moment.from_seconds(first_heard)}"),
-    ("last_heard", "{Moment.from_seconds(opening.last_heard)}"),
-  ])
+// The line is written once the change is saved, so the log never tells of one that was lost.
+pub fn log_change(edit tx: Tx, change: Change) {
+  if change.kind is :continued { return }
+  (Channel { from, to, band }, first_heard) = change.id
+  first = Moment.from_seconds(first_heard)
+  last = Moment.from_seconds(change.opening.last_heard)
+  tx.log_after_commit("opening {change.kind}: {from} to {to} on {band}, heard {first} to {last}")
 }

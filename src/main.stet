@@ -14,6 +14,7 @@ import server/saved_state_disk
 import ./beacons { Beacons }
 import ./state { database }
 import ./talk
+import ./timers
 
 data Options is cli.Cli {
   listen: net.Address,  // where reports and queries arrive, by UDP
@@ -34,7 +35,7 @@ fn run(address: net.Address, network: Beacons) {
   Console.line("listening on {address}")
   was_told_to_stop = tasks.cancel_when(
     () => {
-      talk.serve(socket, network)
+      tasks.cancel_when(() => talk.serve(socket, network), timers.run)
       tasks.is_canceled()
     },
     () => { _ = Signal.wait_for_term() },

@@ -1,8 +1,8 @@
 // These tests run the real main on a simulated network, disk and clock.
 import tasks
 import server/scenarios {
-  checkpoint, power_loss, send_sigterm, set_disk_fault, start, start_command, udp_connect_to, wait,
-  write_bytes,
+  becomes_true, checkpoint, power_loss, send_sigterm, set_disk_fault, start, start_command,
+  udp_connect_to, wait, write_bytes,
 }
 
 with scenarios
@@ -77,9 +77,50 @@ test "an opening is logged once, and again if a late report revises it" {
     expect hear("09:00:00") == "OK\n"
     expect hear("08:58:00") == "OK\n"
     [opened, revised] = since.log_lines() else panic("two lines are logged")
-    expect opened.contains(`"msg":"opening opened","from":"FN31","to":"IO91","band":"20m"`)
-    expect revised.contains(`"msg":"opening revised"`)
-    expect revised.contains(`"first_heard":"2027-03-01T08:58:00.000Z"`)
+    expect opened.contains("opening opened: FN31 to IO91 on 20m, heard 2027-03-01T08:59:00")
+    expect revised.contains("opening revised: FN31 to IO91 on 20m, heard 2027-03-01T08:58:00")
+  })
+}
+
+test "an opening is closed after two silent cycles, and a duplicate doesn't put that off" {
+  with_server(() => {
+    expect hear("09:00:00") == "OK\n"
+    since = checkpoint()
+    wait(1m)
+    expect hear("09:00:00") == "DUPLICATE\n"
+    wait(58s)
+    expect not since.was_logged("opening")
+    wait(3s)
+    expect since.was_logged("opening closed: FN31 to IO91 on 20m")
+
+    since_closed = checkpoint()
+    expect hear("09:00:00") == "DUPLICATE\n"
+    wait(5m)
+    expect not since_closed.was_logged("opening")
+  })
+}
+
+test "an opening that ended while the server was down is closed when it starts" {
+  with_server(() => {
+    expect hear("09:00:00") == "OK\n"
+    power_loss()
+    wait(10m)
+    since = checkpoint()
+    start([])
+    expect becomes_true(5s, () => since.was_logged("opening closed"))
+  })
+}
+
+test "a late report that shows there was no silence revises a closed opening" {
+  with_server(() => {
+    expect hear("09:00:00") == "OK\n"
+    wait(3m)
+    since = checkpoint()
+    expect hear("09:02:00") == "OK\n"
+    wait(2m)
+    [revised, closed] = since.log_lines() else panic("two lines are logged")
+    expect revised.contains("opening revised")
+    expect closed.contains("opening closed") and closed.contains("to 2027-03-01T09:02:00")
   })
 }
 

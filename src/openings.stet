@@ -16,21 +16,33 @@ pub data Opening {
   open_until: Int,  // the last second in which a reception would continue it
   reports: Int,
   best_signal: Decibels,
+  is_closed: Bool = false,  // Its end has been noticed and logged.
 }
 
-pub type Openings { pub readonly rows: store.Table<Id, Opening, store.OnDisk> = store.Table() }
+pub data OpeningIndexes { ends: store.Due }
+
+pub OpeningIndexes is store.Indexes<Id, Opening> {
+  fn add_keys(edit self, _id: Id, opening: Opening) {
+    if not opening.is_closed { @ends.add(Moment.from_seconds(opening.open_until + 1)) }
+  }
+}
+
+pub type Openings {
+  pub readonly rows: store.Table<Id, Opening, store.OnDisk, OpeningIndexes> = store.Table(),
+}
 
 pub Openings is store.Tables
 
 pub fn Openings.new() -> Openings { Openings {} }
 
-// What a report did, and to which opening.
+// What happened, and to which opening.
 pub data Change { kind: ChangeKind, id: Id, opening: Opening }
 
 pub type ChangeKind =
   | opened
   | continued
-  | revised  // The report came late, and moved an opening's start or joined several.
+  | revised  // A report came late, and moved its start, joined it to another or found it closed.
+  | closed
 
 fn Opening.joined_with(self, other: Opening) -> Opening {
   Opening {
@@ -75,9 +87,18 @@ pub fn Openings.add(edit self, report: Report, beacon: Beacon) -> Change {
   @rows.insert(id, opening)
   kind: ChangeKind = match touched {
     [] => :opened
-    [(only_id, _)] if only_id == id => :continued
+    [(only_id, only)] if only_id == id and not only.is_closed => :continued
     else => :revised
   }
 
   Change { kind, id, opening }
+}
+
+// Call this when the index `ends` says that the opening is due.
+pub fn Openings.close(edit self, id: Id, now: Moment) -> Change {
+  var opening = @rows.get(id) else panic("an opening that's due is there")
+  if now.seconds() <= opening.open_until { panic("an opening is due only after its silence") }
+  opening.is_closed = true
+  @rows.put(id, opening)
+  Change { kind: :closed, id, opening }
 }

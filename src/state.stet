@@ -30,3 +30,7 @@ pub fn State.record(edit self, report: Report, beacon: Beacon, now: Moment) -> O
   if not @seen.add(report) { return :duplicate }
   :accepted(@openings.add(report, beacon))
 }
+
+pub fn State.close_opening(edit self, id: openings.Id, now: Moment) -> openings.Change {
+  @openings.close(id, now)
+}

@@ -64,11 +64,14 @@ fn reply_to(network: Beacons, datagram: [u8]) -> Text? {
 // Returns the reply, once the report is on disk.
 fn record(network: Beacons, report: Report) -> Text {
   beacon = beacons.sender_of(network, report)
-  match database.change(rules.no_caller(), (state, tx) => state.record(report, beacon, tx.now)) {
-    :accepted(change) => {
-      events.log_change(change)
-      "OK\n"
-    }
+  outcome = database.change(rules.no_caller(), (state, tx) => {
+    recorded = state.record(report, beacon, tx.now)
+    if recorded is :accepted(change) { events.log_change(edit tx, change) }
+    recorded
+  })
+
+  match outcome {
+    :accepted(_) => "OK\n"
     :duplicate => {
       events.log_duplicate(report)
       "DUPLICATE\n"
