@@ -35,6 +35,41 @@ fn hear(time: Str, client: Str = "client") -> Text {
   send("REPORT IO91 ALPHA 20m 2027-03-01T{time}Z -12", client)
 }
 
+fn ask(query: Str) -> Text { send(query.pad_end(1_200)) }
+
+test "an opening is current while it's heard, and past after two silent cycles" {
+  with_server(() => {
+    expect ask("CURRENT") == "OK 0\n"
+    expect hear("08:59:00") == "OK\n"
+    expect send("REPORT IO91 ALPHA 20m 2027-03-01T09:00:00Z -7") == "OK\n"
+    opening = "OK 1\nFN31 IO91 20m 2027-03-01T08:59:00Z 2027-03-01T09:00:00Z 60 2 -7\n"
+    expect ask("CURRENT") == opening and ask("CURRENT FN31 IO91 20m") == opening
+    expect ask("CURRENT IO91 FN31 20m") == "OK 0\n" and ask("PAST") == "OK 0\n"
+
+    wait(2m)  // A reception in this second would still continue it.
+    expect ask("CURRENT") == opening
+    wait(1s)
+    expect ask("PAST") == opening and ask("PAST FN31 IO91 20m") == opening
+    expect ask("CURRENT") == "OK 0\n"
+  })
+}
+
+test "a long list comes in pages" {
+  with_server(() => {
+    for minute in 30..60 by 3 { expect hear("00:{minute}:00") == "OK\n" }
+    query = each("PAST", "PAST FN31 IO91 20m")
+    first = ask(query)
+    some(cursor) = first.lines().last()?.strip_prefix("MORE ") else panic("there's a second page")
+    expect first.starts_with("OK 8\nFN31 IO91 20m 2027-03-01T00:57:00Z")
+    expect ask("{query} AFTER {cursor}") == """
+      OK 2
+      FN31 IO91 20m 2027-03-01T00:33:00Z 2027-03-01T00:33:00Z 0 1 -12
+      FN31 IO91 20m 2027-03-01T00:30:00Z 2027-03-01T00:30:00Z 0 1 -12
+
+      """
+  })
+}
+
 test "a duplicate is dropped and logged, whoever relays it" {
   with_server(() => {
     since = checkpoint()
@@ -160,6 +195,8 @@ test "a reply goes only to a request, and only if it's no longer" {
   with_server(() => {
     expect send("REPORT IO91 ALPHA") == "ERR syntax\n"
     expect send("REPORT") == ""
+    expect send("CURRENT\n") == "ERR pad\n"
+    expect send("PAST".pad_end(1_199)) == "ERR pad\n"
     expect send("ERR syntax, said another server") == ""
   })
 }

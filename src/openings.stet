@@ -19,11 +19,18 @@ pub data Opening {
   is_closed: Bool = false,  // Its end has been noticed and logged.
 }
 
-pub data OpeningIndexes { ends: store.Due }
+pub data OpeningIndexes {
+  first_heard: store.Index<Second>,
+  unclosed: store.Index<Channel>,
+  ends: store.Due,
+}
 
 pub OpeningIndexes is store.Indexes<Id, Opening> {
-  fn add_keys(edit self, _id: Id, opening: Opening) {
-    if not opening.is_closed { @ends.add(Moment.from_seconds(opening.open_until + 1)) }
+  fn add_keys(edit self, id: Id, opening: Opening) {
+    @first_heard.add(id.1)
+    if opening.is_closed { return }
+    @unclosed.add(id.0)
+    @ends.add(Moment.from_seconds(opening.open_until + 1))
   }
 }
 

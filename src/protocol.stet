@@ -1,17 +1,21 @@
 // The text of requests. README.md describes it.
+import ./openings { Channel }
+import ./queries { Query, Tense }
 import ./refusal { Refusal }
 import ./report { Report }
 
 // This fits in one packet on any ordinary network.
 pub const max_datagram_size = 1_200
 
-pub type Request = report(Report)
+pub type Request = report(Report) | query(Query)
 
 // Returns none for a datagram that isn't a request at all.
 pub fn parse(datagram: [u8]) -> Request? fails Refusal {
   words = (try datagram.utf8()).words().list()
   match words {
     ["REPORT", ..] => :report(parse_report(words[1..]))
+    ["CURRENT", ..] => :query(parse_query(:current, words[1..]))
+    ["PAST", ..] => :query(parse_query(:past, words[1..]))
     else => none
   }
 }
@@ -24,5 +28,27 @@ fn parse_report(words: [Str]) -> Report fails Refusal {
     band: report.parse_band(band) else fail :band,
     time: report.parse_time(time) else fail :time,
     signal: report.parse_signal(signal) else fail :signal,
+  }
+}
+
+fn parse_query(tense: Tense, words: [Str]) -> Query fails Refusal {
+  match words {
+    [] => Query { tense, channel: none }
+    ["AFTER", cursor] => Query { tense, channel: none, cursor }
+    [from, to, band] => Query { tense, channel: parse_channel(from, to, band) }
+    [from, to, band, "AFTER", cursor] => Query {
+      tense,
+      channel: parse_channel(from, to, band),
+      cursor,
+    }
+    else => fail :syntax
+  }
+}
+
+fn parse_channel(from: Str, to: Str, band: Str) -> Channel fails Refusal {
+  Channel {
+    from: report.parse_square(from) else fail :square,
+    to: report.parse_square(to) else fail :square,
+    band: report.parse_band(band) else fail :band,
   }
 }

@@ -26,11 +26,21 @@ test "a refusal names the part that's wrong" {
   expect parse("REPORT IO91 A 20m 2027-03-01T09:00:00Z 0 0") fails :syntax
 }
 
+test "a query may name a channel and a cursor" {
+  channel = Channel { from: "FN31", to: "IO91", band: "20m" }
+  expect parse("CURRENT   ") == :query(Query { tense: :current, channel: none })
+  expect parse("PAST AFTER x") == :query(Query { tense: :past, channel: none, cursor: "x" })
+  expect parse("PAST fn31 IO91wm 20M") == :query(Query { tense: :past, channel })
+  expect parse("PAST FN31 IO91 20m AFTER x") == :query(Query { tense: :past, channel, cursor: "x" })
+  expect parse("PAST FN31 IO91") fails :syntax
+  expect parse("PAST FN31 IO9 20m") fails :square
+}
+
 test "replies and noise aren't requests" {
   expect parse(each("", "OK\n", "DUPLICATE\n", "ERR syntax\n", "GET / HTTP/1.1")) is none
   expect parse([0xff, 0xfe]) is none
 }
 
 test "no datagram makes the parser panic" (rest: List<u8>) {
-  _ = parse(concat(["REPORT ", rest])) catch _ { none }
+  _ = parse(concat([each("REPORT ", "PAST "), rest])) catch _ { none }
 }

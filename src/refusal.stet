@@ -7,4 +7,5 @@ pub type Refusal =
   | time
   | future  // Its time is too far ahead of the clock.
   | signal
+  | pad   // A query has to be padded to a whole datagram, to make room for its reply.
   | down  // The store failed. It's safe to send the request again.

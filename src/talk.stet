@@ -4,10 +4,12 @@ import logging
 import net
 import tasks
 import server/rules
+import server/store
 import ./beacons { Beacons }
 import ./events
 import ./refusal { Refusal }
 import ./protocol
+import ./queries { Query }
 import ./report { Report }
 import ./state { database }
 
@@ -47,6 +49,8 @@ fn reply_to(network: Beacons, datagram: [u8]) -> Text? {
   {
     match try protocol.parse(datagram) {
       :report(report) => some(record(network, report))
+      :query(_) if datagram.size < protocol.max_datagram_size => fail Refusal.pad
+      :query(query) => some(answer(query))
     }
   } catch e {
     refusal: Refusal = match e {
@@ -77,4 +81,9 @@ fn record(network: Beacons, report: Report) -> Text {
       "DUPLICATE\n"
     }
   }
+}
+
+fn answer(query: Query) -> Text {
+  now = Clock.now()
+  store.read_state(database.state(), state => queries.answer(state.openings, query, now))
 }
