@@ -1,8 +1,8 @@
 // These tests run the real main on a simulated network, disk and clock.
 import tasks
 import server/scenarios {
-  becomes_true, checkpoint, power_loss, send_sigterm, set_disk_fault, start, start_command,
-  udp_connect_to, wait, write_bytes,
+  becomes_true, checkpoint, day, move_clock, power_loss, send_sigterm, set_disk_fault, start,
+  start_command, udp_connect_to, wait, write_bytes,
 }
 
 with scenarios
@@ -156,6 +156,23 @@ test "a late report that shows there was no silence revises a closed opening" {
     [revised, closed] = since.log_lines() else panic("two lines are logged")
     expect revised.contains("opening revised")
     expect closed.contains("opening closed") and closed.contains("to 2027-03-01T09:02:00")
+  })
+}
+
+test "a forgotten report is refused, even if the clock is set back, and its opening is kept" {
+  with_server(() => {
+    expect hear("08:59:00") == "OK\n"
+    move_clock(day * 7 - 2m)
+    expect hear("08:59:00") == "DUPLICATE\n"
+    past = ask("PAST")
+    expect past.starts_with("OK 1\n")
+
+    wait(2m)
+    expect hear("08:59:00") == "ERR old\n" and hear("08:59:30") == "ERR old\n"
+    move_clock(day * -7)
+    expect hear("08:59:00") == "ERR old\n"
+    expect ask("PAST") == past
+    expect hear("09:00:00") == "OK\n"
   })
 }
 

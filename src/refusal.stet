@@ -6,6 +6,7 @@ pub type Refusal =
   | band    // It isn't a band, or isn't the one that the beacon sends on.
   | time
   | future  // Its time is too far ahead of the clock.
+  | old     // It may be a duplicate of a report that has been forgotten.
   | signal
   | pad   // A query has to be padded to a whole datagram, to make room for its reply.
   | down  // The store failed. It's safe to send the request again.

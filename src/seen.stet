@@ -7,14 +7,27 @@ pub type HashKey = [u8; 16]
 
 // The reports that share a time and a hash. There's almost always just one, since a sender who
 // doesn't know the hash key can't make them collide.
-data Bucket { reports: List<Report> }
+pub data Bucket { reports: List<Report> }
 
 // The time comes first so that new rows are written next to each other.
-type BucketKey = (Second, u64)
+pub type BucketKey = (Second, u64)
+
+// How many seconds a report is remembered for, counted from its own time.
+const memory_span = 7 * 86_400
+
+pub data BucketIndexes { expires: store.Due }
+
+pub BucketIndexes is store.Indexes<BucketKey, Bucket> {
+  fn add_keys(edit self, key: BucketKey, _bucket: Bucket) {
+    @expires.add(Moment.from_seconds(key.0 + memory_span + 1))
+  }
+}
 
 pub type Seen {
   hash_key: HashKey? = none,
-  buckets: store.Table<BucketKey, Bucket, store.OnDisk> = store.Table(),
+  pub readonly buckets: store.Table<BucketKey, Bucket, store.OnDisk, BucketIndexes> = store.Table(),
+  // The time of the latest report that was forgotten. It's saved since the clock may be set back.
+  forgotten_through: Int = -1,
 }
 
 pub Seen is store.Tables
@@ -31,6 +44,11 @@ fn Seen.bucket_key(self, report: Report) -> BucketKey {
   (report.time, siphash.siphash(key, report.contents()))
 }
 
+// Whether a report of this time is too old to be told from a duplicate.
+pub fn Seen.is_too_old(self, time: Second, now: Moment) -> Bool {
+  time < now.seconds() - memory_span or time <= @forgotten_through
+}
+
 // Returns false, and changes nothing, if the report is a duplicate.
 pub fn Seen.add(edit self, report: Report) -> Bool {
   key = @bucket_key(report)
@@ -39,4 +57,11 @@ pub fn Seen.add(edit self, report: Report) -> Bool {
   bucket.reports.push(report)
   @buckets.put(key, bucket)
   true
+}
+
+// Forgets a bucket that has expired, and to save on changes, a batch of others of the same time.
+pub fn Seen.forget(edit self, key: BucketKey) {
+  @forgotten_through = max(@forgotten_through, key.0)
+  @buckets.remove(key)
+  _ = @buckets.remove_range(:under(key.0), limit: 1_000)
 }

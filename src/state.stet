@@ -5,9 +5,9 @@ import ./beacons { Beacon }
 import ./openings { Openings }
 import ./refusal { Refusal }
 import ./report { Report }
-import ./seen { HashKey, Seen }
+import ./seen { BucketKey, HashKey, Seen }
 
-pub type State { seen: Seen = Seen(), pub readonly openings: Openings = Openings() }
+pub type State { pub readonly seen: Seen = Seen(), pub readonly openings: Openings = Openings() }
 
 pub State is store.Tables
 
@@ -27,6 +27,7 @@ pub type Outcome = accepted(openings.Change) | duplicate
 pub fn State.record(edit self, report: Report, beacon: Beacon, now: Moment) -> Outcome
     fails Refusal {
   if report.time > now.seconds() + clock_tolerance { fail :future }
+  if @seen.is_too_old(report.time, now) { fail :old }
   if not @seen.add(report) { return :duplicate }
   :accepted(@openings.add(report, beacon))
 }
@@ -34,3 +35,5 @@ pub fn State.record(edit self, report: Report, beacon: Beacon, now: Moment) -> O
 pub fn State.close_opening(edit self, id: openings.Id, now: Moment) -> openings.Change {
   @openings.close(id, now)
 }
+
+pub fn State.forget_reports(edit self, key: BucketKey) { @seen.forget(key) }
