@@ -1,4 +1,4 @@
-// collector --listen HOST:PORT --beacons FILE [--data FOLDER]
+// collector --listen HOST:PORT --beacons FILE [--data FOLDER] [--per-minute N]
 //
 // Collects reports of beacons over UDP, and merges them into band openings.
 import cli
@@ -11,15 +11,17 @@ import server/config
 import server/rules
 import server/saved_state
 import server/saved_state_disk
-import ./beacons { Beacons }
+import ./beacons
+import ./quota { PerMinute }
 import ./state { database }
 import ./talk
 import ./timers
 
 data Options is cli.Cli {
-  listen: net.Address,  // where reports and queries arrive, by UDP
-  beacons: cli.File,    // the list of beacons, in JSON
-  data: cli.File?,      // the folder that holds the openings (data by default)
+  listen: net.Address,             // where reports and queries arrive, by UDP
+  beacons: cli.File,               // the list of beacons, in JSON
+  data: cli.File?,                 // the folder that holds the openings (data by default)
+  per_minute: PerMinute = 60_000,  // how many requests one address may make in a minute
 }
 
 fn choose_hash_key() {
@@ -28,14 +30,14 @@ fn choose_hash_key() {
   database.change(rules.no_caller(), (state, _) => state.offer_hash_key(key))
 }
 
-fn run(address: net.Address, network: Beacons) {
+fn run(address: net.Address, settings: talk.Settings) {
   choose_hash_key()
   _serving = serving.begin()
   socket = net.listen_udp(address.host, address.port)
   Console.line("listening on {address}")
   was_told_to_stop = tasks.cancel_when(
     () => {
-      tasks.cancel_when(() => talk.serve(socket, network), timers.run)
+      tasks.cancel_when(() => talk.serve(socket, settings), timers.run)
       tasks.is_canceled()
     },
     () => { _ = Signal.wait_for_term() },
@@ -49,10 +51,11 @@ fn main() {
   system.private_file_modes()  // The data holds the hash key, which other users mustn't read.
   options = cli.read<Options>("collector")
   network = beacons.load(options.beacons.path())
+  settings = talk.Settings { network, per_minute: options.per_minute }
   data: Path = options.data?.path() else "data"
   with Log = logging.JsonLogger.new() {
     with saved_state.Store = saved_state_disk.open_in(database, data) {
-      database.upkeep().run(() => run(options.listen, network))
+      database.upkeep().run(() => run(options.listen, settings))
     }
   }
 }

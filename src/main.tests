@@ -15,10 +15,10 @@ const beacon_list = `
   `
 
 // A scene begins just after 09:00 on 2027-03-01.
-fn with_server(scene: fn()) {
+fn with_server(flags: List<Text> = [], scene: fn()) {
   scenarios.run(
     main,
-    settings: ["--listen", "127.0.0.1:8090", "--beacons", "beacons.json"],
+    settings: ["--listen", "127.0.0.1:8090", "--beacons", "beacons.json"] + flags,
     files: [("beacons.json", beacon_list)],
     scene,
   )
@@ -215,6 +215,15 @@ test "a reply goes only to a request, and only if it's no longer" {
     expect send("CURRENT\n") == "ERR pad\n"
     expect send("PAST".pad_end(1_199)) == "ERR pad\n"
     expect send("ERR syntax, said another server") == ""
+  })
+}
+
+test "a sender who is over its quota is refused for a while" {
+  with_server(flags: ["--per-minute", "2"], () => {
+    expect hear("09:00:00") == "OK\n" and ask("PAST") == "OK 0\n"
+    expect hear("09:00:01") == "ERR busy\n" and ask("PAST") == "ERR busy\n"
+    wait(2m)
+    expect hear("09:00:01") == "OK\n"
   })
 }
 

@@ -9,4 +9,5 @@ pub type Refusal =
   | old     // It may be a duplicate of a report that has been forgotten.
   | signal
   | pad   // A query has to be padded to a whole datagram, to make room for its reply.
+  | busy  // The sender has used up its quota for now.
   | down  // The store failed. It's safe to send the request again.

@@ -7,21 +7,24 @@ import server/rules
 import server/store
 import ./beacons { Beacons }
 import ./events
-import ./refusal { Refusal }
 import ./protocol
 import ./queries { Query }
+import ./quota { PerMinute }
+import ./refusal { Refusal }
 import ./report { Report }
 import ./state { database }
+
+pub data Settings { network: Beacons, per_minute: PerMinute }
 
 data Datagram { sender: net.Peer, bytes: List<u8> }
 
 // Gives each datagram a task of its own, so that many reports can share one sync of the disk.
 // Returns when it's canceled, or if the socket fails.
-pub fn serve(socket: net.Socket, network: Beacons) {
+pub fn serve(socket: net.Socket, settings: Settings) {
   tasks.workers<Datagram>(
     limits: tasks.request_limits,
     () => next_datagram(socket),
-    datagram => handle_datagram(socket, network, datagram),
+    datagram => handle_datagram(socket, settings, datagram),
   )
 }
 
@@ -34,8 +37,8 @@ fn next_datagram(socket: net.Socket) -> tasks.Next<Datagram> {
   }
 }
 
-fn handle_datagram(socket: net.Socket, network: Beacons, datagram: Datagram) {
-  reply = reply_to(network, datagram.bytes) else return
+fn handle_datagram(socket: net.Socket, settings: Settings, datagram: Datagram) {
+  reply = reply_to(settings, datagram) else return
 
   // The sender's address may be forged, so a longer reply would help to flood someone else.
   if reply.size > datagram.bytes.size { return }
@@ -45,11 +48,13 @@ fn handle_datagram(socket: net.Socket, network: Beacons, datagram: Datagram) {
 }
 
 // Only requests get a reply, since two servers that answered each other's errors would never stop.
-fn reply_to(network: Beacons, datagram: [u8]) -> Text? {
+fn reply_to(settings: Settings, datagram: Datagram) -> Text? {
   {
-    match try protocol.parse(datagram) {
-      :report(report) => some(record(network, report))
-      :query(_) if datagram.size < protocol.max_datagram_size => fail Refusal.pad
+    request = try protocol.parse(datagram.bytes)
+    if not quota.admits(datagram.sender, settings.per_minute) { fail Refusal.busy }
+    match request {
+      :report(report) => some(record(settings.network, report))
+      :query(_) if datagram.bytes.size < protocol.max_datagram_size => fail Refusal.pad
       :query(query) => some(answer(query))
     }
   } catch e {
