@@ -96,6 +96,22 @@ test "a duplicate is still known after a power failure" {
   })
 }
 
+test "whatever fails, an accepted report is in exactly one opening" {
+  with_server(() => {
+    times = ["08:50:00", "08:54:00", "08:52:00"]
+    replies = simulate(() => tasks.map_index(3, i => hear(times[i], "relay-{i}")))
+    for i, time in times {
+      again = hear(time)
+      expect again == "DUPLICATE\n" or (again == "OK\n" and replies[i] != "OK\n")
+    }
+
+    power_loss()
+    start([])
+    expect ask("PAST")
+      == "OK 1\nFN31 IO91 20m 2027-03-01T08:50:00Z 2027-03-01T08:54:00Z 240 3 -12\n"
+  })
+}
+
 test "a report that can't be saved can be sent again" {
   with_server(() => {
     set_disk_fault(:full)
