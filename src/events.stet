@@ -9,7 +9,7 @@ pub fn log_duplicate(report: Report) {
     ("listener", "{report.listener}"),
     ("beacon", "{report.beacon}"),
     ("band", "{report.band}"),
-    ("time", "{Moment.from_seconds(report.time)}"),
+    ("heard", "{Moment.from_seconds(report.time)}"),
   ])
 }
 

@@ -1,0 +1,94 @@
+#!/usr/bin/env python3
+"""Runs the built server on real sockets: many reports, a kill, every page and the largest datagram.
+
+For a longer run, pass the number of listeners, up to 32400.
+"""
+import json
+import os
+import socket
+import subprocess
+import sys
+import time
+
+LISTENERS = int(sys.argv[1]) if len(sys.argv) > 1 else 200
+IN_FLIGHT = 100
+PORT = int(os.environ["PORT"])
+NOW = int(time.time())
+FIELDS = "ABCDEFGHIJKLMNOPQR"
+SQUARES = [f"{a}{b}{n:02}" for a in FIELDS for b in FIELDS for n in range(100)][:LISTENERS]
+
+# Each listener has one opening that ended yesterday, and one that's current.
+PAST = [NOW - 86400 + 7200 * i for i in range(5)]
+CURRENT = [NOW - 3600 * i for i in reversed(range(5))]
+
+
+def stamp(seconds):
+    return time.strftime("%Y-%m-%dT%H:%M:%SZ", time.gmtime(seconds))
+
+
+def start(log):
+    flags = ["--listen", f"127.0.0.1:{PORT}", "--beacons", "beacons.json", "--per-minute", "9999999"]
+    server = subprocess.Popen([os.environ["PROGRAM"], *flags], stdout=subprocess.PIPE, stderr=log)
+    assert server.stdout.readline().startswith(b"listening on"), "the server didn't start"
+    return server
+
+
+def connect():
+    client = socket.socket(socket.AF_INET, socket.SOCK_DGRAM)
+    client.settimeout(30)
+    client.connect(("127.0.0.1", PORT))
+    return client
+
+
+def send_reports(expected_reply):
+    reports = [f"REPORT {s} ALPHA 20m {stamp(t)} -9" for t in PAST + CURRENT for s in SQUARES]
+    began = time.monotonic()
+    with connect() as client:
+        for at in range(0, len(reports), IN_FLIGHT):
+            batch = reports[at : at + IN_FLIGHT]
+            for report in batch:
+                client.send(report.encode())
+            replies = {client.recv(2000) for _ in batch}
+            assert replies == {expected_reply}, replies
+    print(f"{len(reports)} times {expected_reply} in {time.monotonic() - began:.1f} s")
+
+
+def check_openings(query, times):
+    began, found, request = time.monotonic(), [], query
+    with connect() as client:
+        while request:
+            client.send(request.ljust(1200).encode())
+            head, *lines = client.recv(2000).decode().splitlines()
+            count = int(head.removeprefix("OK "))
+            found += lines[:count]
+            request = lines[count:] and f"{query} AFTER {lines[count].removeprefix('MORE ')}"
+    summary = f"{stamp(times[0])} {stamp(times[-1])} {times[-1] - times[0]} {len(times)} -9"
+    assert sorted(found) == [f"FN31 {square} 20m {summary}" for square in SQUARES], query
+    print(f"{len(found)} {query} openings in {time.monotonic() - began:.1f} s")
+
+
+def check_largest_datagram():
+    with connect() as client:
+        client.send(b"PAST".ljust(65507))  # This is over the limit, so it gets no reply.
+        client.send(b"PAST AA00 AA00 2m".ljust(1200))
+        assert client.recv(2000) == b"OK 0\n"
+
+
+with open("beacons.json", "w") as file:
+    json.dump([{"name": "ALPHA", "square": "FN31", "band": "20m", "cycle_seconds": 3600}], file)
+
+with open("server.log", "w") as log:
+    server = start(log)
+    try:
+        send_reports(b"OK\n")
+        server.kill()
+        server.wait()
+        server = start(log)
+        send_reports(b"DUPLICATE\n")
+        check_openings("CURRENT", CURRENT)
+        check_openings("PAST", PAST)
+        check_largest_datagram()
+        server.terminate()
+        assert server.wait(30) == 0, "the server didn't stop cleanly"
+    finally:
+        server.kill()
