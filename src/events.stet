@@ -1,7 +1,7 @@
 // The log's lines about reports and openings.
 import logging
 import server/saved_state { Tx }
-import ./openings { Change, Channel }
+import ./openings { Change }
 import ./report { Report }
 
 pub fn log_duplicate(report: Report) {
@@ -16,8 +16,9 @@ pub fn log_duplicate(report: Report) {
 // The line is written once the change is saved, so the log never tells of one that was lost.
 pub fn log_change(edit tx: Tx, change: Change) {
   if change.kind is :continued { return }
-  (Channel { from, to, band }, first_heard) = change.id
+  (channel, first_heard) = change.id
+  name = channel.replace(" ", "/")  // The log would quote a text with spaces.
   first = Moment.from_seconds(first_heard)
   last = Moment.from_seconds(change.opening.last_heard)
-  tx.log_after_commit("opening {change.kind}: {from} to {to} on {band}, heard {first} to {last}")
+  tx.log_after_commit("opening {change.kind}: {name}, heard {first} to {last}")
 }

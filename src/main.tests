@@ -128,8 +128,8 @@ test "an opening is logged once, and again if a late report revises it" {
     expect hear("09:00:00") == "OK\n"
     expect hear("08:58:00") == "OK\n"
     [opened, revised] = since.log_lines() else panic("two lines are logged")
-    expect opened.contains("opening opened: FN31 to IO91 on 20m, heard 2027-03-01T08:59:00")
-    expect revised.contains("opening revised: FN31 to IO91 on 20m, heard 2027-03-01T08:58:00")
+    expect opened.contains("opening opened: FN31/IO91/20m, heard 2027-03-01T08:59:00")
+    expect revised.contains("opening revised: FN31/IO91/20m, heard 2027-03-01T08:58:00")
   })
 }
 
@@ -142,7 +142,7 @@ test "an opening is closed after two silent cycles, and a duplicate doesn't put 
     wait(58s)
     expect not since.was_logged("opening")
     wait(3s)
-    expect since.was_logged("opening closed: FN31 to IO91 on 20m")
+    expect since.was_logged("opening closed: FN31/IO91/20m")
 
     since_closed = checkpoint()
     expect hear("09:00:00") == "DUPLICATE\n"

@@ -5,8 +5,11 @@ import server/store
 import ./beacons { Beacon }
 import ./report { Band, Decibels, Report, Second, Square }
 
-// A path, from a beacon's square to a listener's, and a band.
-pub data Channel is Ordered { from: Square, to: Square, band: Band }
+// A path, from a beacon's square to a listener's, and a band, as in "FN31 IO91 20m". It's one text
+// so that proofs can follow the order of ids. No part has a space, so no two channels read alike.
+pub type Channel = Text
+
+pub fn channel_of(from: Square, to: Square, band: Band) -> Channel { "{from} {to} {band}" }
 
 // An opening's channel, and when it was first heard.
 pub type Id = (Channel, Second)
@@ -74,7 +77,7 @@ fn Openings.touching(self, channel: Channel, first: Second, last: Int) -> List<(
 
 // Merges a report of this beacon with every opening that its span touches.
 pub fn Openings.add(edit self, report: Report, beacon: Beacon) -> Change {
-  channel = Channel { from: beacon.square, to: report.listener, band: report.band }
+  channel = channel_of(beacon.square, report.listener, report.band)
   var first_heard = report.time
   var opening = Opening {
     last_heard: report.time,

@@ -46,9 +46,9 @@ fn parse_query(tense: Tense, words: [Str]) -> Query fails Refusal {
 }
 
 fn parse_channel(from: Str, to: Str, band: Str) -> Channel fails Refusal {
-  Channel {
-    from: report.parse_square(from) else fail :square,
-    to: report.parse_square(to) else fail :square,
-    band: report.parse_band(band) else fail :band,
-  }
+  openings.channel_of(
+    report.parse_square(from) else fail :square,
+    report.parse_square(to) else fail :square,
+    report.parse_band(band) else fail :band,
+  )
 }

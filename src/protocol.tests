@@ -27,7 +27,7 @@ test "a refusal names the part that's wrong" {
 }
 
 test "a query may name a channel and a cursor" {
-  channel = Channel { from: "FN31", to: "IO91", band: "20m" }
+  channel: Channel = "FN31 IO91 20m"
   expect parse("CURRENT   ") == :query(Query { tense: :current, channel: none })
   expect parse("PAST AFTER x") == :query(Query { tense: :past, channel: none, cursor: "x" })
   expect parse("PAST fn31 IO91wm 20M") == :query(Query { tense: :past, channel })

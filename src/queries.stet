@@ -49,9 +49,9 @@ fn page_of<O: store.Order<Id, Opening, store.OnDisk>>(
 }
 
 fn line(id: Id, opening: Opening) -> Text {
-  (Channel { from, to, band }, first_heard) = id
+  (channel, first_heard) = id
   first = time.Timestamp.of(Moment.from_seconds(first_heard))
   last = time.Timestamp.of(Moment.from_seconds(opening.last_heard))
   lasted = opening.last_heard - first_heard
-  "{from} {to} {band} {first} {last} {lasted} {opening.reports} {opening.best_signal}\n"
+  "{channel} {first} {last} {lasted} {opening.reports} {opening.best_signal}\n"
 }

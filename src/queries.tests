@@ -22,7 +22,7 @@ fn starts(openings: Openings, tense: Tense, channel: Channel?, now: Int) -> List
 
 test "an opening is current from its first reception until two silent cycles have passed" {
   openings = openings_of([("IO91", 1_000), ("IO91", 1_060)])
-  channel: Channel? = each(none, some(Channel { from: "FN31", to: "IO91", band: "20m" }))
+  channel: Channel? = each(none, some("FN31 IO91 20m"))
   (now, current, past) = each((999, 0, 0), (1_000, 1, 0), (1_180, 1, 0), (1_181, 0, 1))
   expect starts(openings, :current, channel, now).size == current
   expect starts(openings, :past, channel, now).size == past
@@ -30,7 +30,7 @@ test "an opening is current from its first reception until two silent cycles hav
 
 test "past openings come latest first, for every channel or for one" {
   openings = openings_of([("IO91", 1_000), ("AA00", 2_000), ("IO91", 3_000), ("AA00", 4_000)])
-  channel = Channel { from: "FN31", to: "IO91", band: "20m" }
+  channel: Channel = "FN31 IO91 20m"
   expect starts(openings, :past, none, 4_000) == [3_000, 2_000, 1_000]
   expect starts(openings, :past, channel, 4_000) == [3_000, 1_000]
   expect starts(openings, :current, none, 4_000) == [4_000]

@@ -1,5 +1,4 @@
 // A model of the spec, which keeps every report and works the openings out afresh.
-import ./openings { Channel }
 import ./queries { Query, Tense }
 import ./report { Decibels, Second, Square }
 
@@ -9,6 +8,8 @@ const network = [
   Beacon { name: "SLOW", square: "FN31", band: "20m", cycle_seconds: 3 },
   Beacon { name: "LOW", square: "FN31", band: "40m", cycle_seconds: 2 },
 ]
+
+data Channel { from: Text, to: Text, band: Text }
 
 data Reception { beacon: Beacon, listener: Square, time: Second, signal: Decibels }
 
@@ -51,7 +52,7 @@ fn model_answer(receptions: [Reception], tense: Tense, now: Int) -> Set<Summary>
 fn parse_summary(line: Str) -> Summary? {
   [from, to, band, first, last, lasted, reports, best_signal] = line.words().list() else return none
   summary = Summary {
-    channel: Channel { from: Square(from), to: Square(to), band: report.Band(band) },
+    channel: Channel { from, to, band },
     first: try report.parse_time(first),
     last: try report.parse_time(last),
     reports: try reports.to_int(),
