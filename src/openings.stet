@@ -45,6 +45,56 @@ pub Openings is store.Tables
 
 pub fn Openings.new() -> Openings { Openings {} }
 
+// No two openings on a channel share a second, even counting the silence that ends each.
+pub spec fn Openings.is_valid(self) -> Bool {
+  every id: Id {
+    if @rows.row(id) is some(opening) {
+      id.1 <= opening.last_heard <= opening.open_until and every later: Id {
+        if later.0 == id.0 and later.1 > id.1 and @rows.row(later) is not none {
+          opening.open_until < later.1
+        }
+      }
+    }
+  }
+}
+
+// Whether the opening with this id has `time` inside it, and can't end until `until` has passed.
+pub spec fn Openings.holds_at(self, id: Id, time: Int, until: Int) -> Bool {
+  @rows.row(id) is some(opening)
+    and id.1 <= time <= opening.last_heard
+    and until <= opening.open_until
+}
+
+pub proof fn no_time_is_in_two_openings(openings: Openings, a: Id, b: Id, time: Int) {
+  require openings.is_valid(), a.0 == b.0
+  require openings.holds_at(a, time, time), openings.holds_at(b, time, time)
+  claim a == b
+}
+
+// Whether each of the `earlier` openings lies inside one of these, which ends no sooner.
+pub spec fn Openings.includes(self, earlier: Openings) -> Bool {
+  every id: Id {
+    if earlier.rows.row(id) is some(opening) {
+      any now: Id { now.0 == id.0 and now.1 <= id.1 and @encloses(now, opening) }
+    }
+  }
+}
+
+spec fn Openings.encloses(self, id: Id, inner: Opening) -> Bool {
+  @rows.row(id) is some(outer)
+    and inner.last_heard <= outer.last_heard
+    and inner.open_until <= outer.open_until
+}
+
+// Whether every opening that was closed since `earlier` had finished its silence by `now`.
+pub spec fn Openings.closed_in_time(self, earlier: Openings, now: Moment) -> Bool {
+  every id: Id {
+    if @rows.row(id) is some(opening) and opening.is_closed {
+      earlier.rows.row(id) == opening or now.seconds() > opening.open_until
+    }
+  }
+}
+
 // What happened, and to which opening.
 pub data Change { kind: ChangeKind, id: Id, opening: Opening }
 
@@ -63,10 +113,32 @@ fn Opening.joined_with(self, other: Opening) -> Opening {
   }
 }
 
+spec fn touches(id: Id, opening: Opening, channel: Channel, first: Int, last: Int) -> Bool {
+  id.0 == channel and id.1 <= last and first <= opening.open_until
+}
+
 // Returns the channel's openings that share a second with `first..=last`.
 fn Openings.touching(self, channel: Channel, first: Second, last: Int) -> List<(Id, Opening)> {
+  claim every (id, opening) in result {
+    @rows.row(id) == opening and touches(id, opening, channel, first, last)
+  }
+
+  claim if @is_valid() {
+    every id: Id {
+      if @rows.row(id) is some(opening) and touches(id, opening, channel, first, last) {
+        result.has((id, opening))
+      }
+    }
+  }
+
   var found = List<(Id, Opening)>()
   for row in @rows.all().under(channel).through((channel, last)).reversed() {
+    invariant every id: Id {
+      if @rows.row(id) is some(opening) and id.0 == channel and id.1 <= last {
+        found.has((id, opening)) or _rest.rows_left().has(id)
+      }
+    }
+
     // Openings don't overlap, so all the earlier ones have ended too.
     if row.value().open_until < first { break }
     found.push((row.key(), row.value()))
@@ -77,6 +149,25 @@ fn Openings.touching(self, channel: Channel, first: Second, last: Int) -> List<(
 
 // Merges a report of this beacon with every opening that its span touches.
 pub fn Openings.add(edit self, report: Report, beacon: Beacon) -> Change {
+  claim if (old self).is_valid() { @is_valid() }
+  claim if (old self).is_valid() { @includes(old self) }
+  claim result.id.0 == channel_of(beacon.square, report.listener, report.band)
+  claim @holds_at(result.id, report.time, report.time + 2 * beacon.cycle_seconds)
+
+  // The opening doesn't bridge a silence: in each of its seconds, some reception keeps it open.
+  claim @rows.row(result.id) == result.opening
+  claim every second in result.id.1..=result.opening.open_until {
+    report.time <= second <= report.time + 2 * beacon.cycle_seconds or any id: Id {
+      (old self).rows.row(id) is some(it) and touches(id, it, result.id.0, second, second)
+    }
+  }
+
+  // It closes nothing, and makes no other opening.
+  claim not result.opening.is_closed
+  claim every id: Id {
+    id == result.id or @rows.row(id) is none or @rows.row(id) == (old self).rows.row(id)
+  }
+
   channel = channel_of(beacon.square, report.listener, report.band)
   var first_heard = report.time
   var opening = Opening {
@@ -87,7 +178,26 @@ pub fn Openings.add(edit self, report: Report, beacon: Beacon) -> Change {
   }
 
   touched = @touching(channel, report.time, opening.open_until)
-  for (other_id, other) in touched {
+  spec alone = opening
+  for done, (other_id, other) in touched {
+    invariant first_heard <= report.time <= opening.last_heard
+      and alone.open_until <= opening.open_until
+    invariant if (old self).is_valid() { opening.last_heard <= opening.open_until }
+    invariant first_heard == report.time or any (id, _) in touched { first_heard == id.1 }
+    invariant opening.open_until == alone.open_until
+      or any (_, it) in touched { opening.open_until == it.open_until }
+    invariant every (id, it) in touched[..done] {
+      @rows.row(id) is none
+        and first_heard <= id.1
+        and it.last_heard <= opening.last_heard
+        and it.open_until <= opening.open_until
+    }
+
+    invariant every id: Id {
+      @rows.row(id) == (old self).rows.row(id)
+        or (@rows.row(id) is none and touched.any(it => it.0 == id))
+    }
+
     first_heard = min(first_heard, other_id.1)
     opening = opening.joined_with(other)
     @rows.remove(other_id)

@@ -14,6 +14,10 @@ const page_size = 8
 // Returns none for an opening that hasn't begun, as when a listener's clock is a little ahead.
 // This goes by the clock, so the answer is right even if closing runs late.
 fn tense_of(id: Id, opening: Opening, now: Moment) -> Tense? {
+  claim if not opening.is_closed {
+    (result == Tense.past) == (now.seconds() > opening.open_until)
+  }
+
   if opening.is_closed or now.seconds() > opening.open_until { return :past }
   if now.seconds() >= id.1 { :current } else { none }
 }

@@ -14,8 +14,17 @@ pub State is store.Tables
 pub const database = saved_state.Database<State>.new()
 
 pub State is saved_state.Stored {
-  fn rules(_before: State, _after: State, edit _tx: saved_state.Tx) {}
+  fn rules(before: State, after: State, edit tx: saved_state.Tx) {
+    // These are proved of every change, and never run.
+    if not tx.skips_proof {
+      proved require if before.openings.is_valid() { after.openings.is_valid() }
+      proved require if before.openings.is_valid() { after.openings.includes(before.openings) }
+      proved require after.openings.closed_in_time(before.openings, tx.now)
+    }
+  }
 }
+
+pub proof fn new_state_is_valid() { claim State {}.openings.is_valid() }
 
 pub fn State.offer_hash_key(edit self, key: HashKey) { @seen.offer_hash_key(key) }
 
@@ -26,6 +35,12 @@ pub type Outcome = accepted(openings.Change) | duplicate
 
 pub fn State.record(edit self, report: Report, beacon: Beacon, now: Moment) -> Outcome
     fails Refusal {
+  claim if fails or result is :duplicate { identical(@openings, old @openings) }
+  claim if succeeds and result is :accepted(change) {
+    change.id.0 == openings.channel_of(beacon.square, report.listener, report.band)
+      and @openings.holds_at(change.id, report.time, report.time + 2 * beacon.cycle_seconds)
+  }
+
   if report.time > now.seconds() + clock_tolerance { fail :future }
   if @seen.is_too_old(report.time, now) { fail :old }
   if not @seen.add(report) { return :duplicate }
