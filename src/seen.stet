@@ -44,6 +44,18 @@ fn Seen.bucket_key(self, report: Report) -> BucketKey {
   (report.time, siphash.siphash(key, report.contents()))
 }
 
+// Whether this very report is stored, where `add` would look for it.
+pub spec fn Seen.has(self, report: Report) -> Bool {
+  @hash_key is not none
+    and @buckets.row(@bucket_key(report)) is some(bucket)
+    and bucket.reports.has(report)
+}
+
+// Whether the report would be dropped or refused.
+pub spec fn Seen.keeps_out(self, report: Report) -> Bool {
+  @has(report) or report.time <= @forgotten_through
+}
+
 // Whether a report of this time is too old to be told from a duplicate.
 pub fn Seen.is_too_old(self, time: Second, now: Moment) -> Bool {
   time < now.seconds() - memory_span or time <= @forgotten_through
@@ -51,6 +63,9 @@ pub fn Seen.is_too_old(self, time: Second, now: Moment) -> Bool {
 
 // Returns false, and changes nothing, if the report is a duplicate.
 pub fn Seen.add(edit self, report: Report) -> Bool {
+  claim result == not (old self).has(report)
+  claim every other: Report { @has(other) == ((old self).has(other) or other == report) }
+
   key = @bucket_key(report)
   var bucket = @buckets.get(key) else Bucket { reports: [] }
   if bucket.reports.has(report) { return false }

@@ -20,6 +20,9 @@ pub State is saved_state.Stored {
       proved require if before.openings.is_valid() { after.openings.is_valid() }
       proved require if before.openings.is_valid() { after.openings.includes(before.openings) }
       proved require after.openings.closed_in_time(before.openings, tx.now)
+      proved require every report: Report {
+        if before.seen.keeps_out(report) { after.seen.keeps_out(report) }
+      }
     }
   }
 }
@@ -35,6 +38,11 @@ pub type Outcome = accepted(openings.Change) | duplicate
 
 pub fn State.record(edit self, report: Report, beacon: Beacon, now: Moment) -> Outcome
     fails Refusal {
+  claim if succeeds {
+    (result is :duplicate) == (old @seen).has(report) and @seen.has(report)
+  }
+
+  claim if (old @seen).keeps_out(report) { fails or result is :duplicate }
   claim if fails or result is :duplicate { identical(@openings, old @openings) }
   claim if succeeds and result is :accepted(change) {
     change.id.0 == openings.channel_of(beacon.square, report.listener, report.band)
