@@ -43,6 +43,10 @@ pub fn State.record(edit self, report: Report, beacon: Beacon, now: Moment) -> O
   }
 
   claim if (old @seen).keeps_out(report) { fails or result is :duplicate }
+  claim if -7 * 86_400 <= report.time - now.seconds() <= 60 and not (old @seen).keeps_out(report) {
+    succeeds and result is :accepted(_)
+  }
+
   claim if fails or result is :duplicate { identical(@openings, old @openings) }
   claim if succeeds and result is :accepted(change) {
     change.id.0 == openings.channel_of(beacon.square, report.listener, report.band)
