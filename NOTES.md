@@ -3,7 +3,8 @@
 ## Open questions
 - **Do the two silent cycles count toward how long an opening lasted?** Here they don't. It lasted from its first reception to its last, so a single reception lasted 0 seconds.
 - **Is silence measured by the time in a report, or by when the report arrives?** Here it's the time in the report, so relays and delays don't change the history. A late report can therefore lengthen an opening that had ended, or join two, by showing that the path wasn't silent after all.
-- **May anyone report?** The spec names no sign-in, so anyone who can reach the port is believed.
+- **How late may a report be?** The spec sets no limit, but spotting duplicates forever would mean keeping every report. Here reports are remembered for a week, and an older one is refused. Openings are kept for good.
+- **May anyone report?** The spec names no sign-in, so anyone who can reach the port is believed. The quota goes by the sender's address, which UDP lets anyone forge.
 
 ## Rules that must always hold
 1. A duplicate report never lengthens or restarts an opening.
@@ -12,3 +13,15 @@
 4. Every accepted report falls inside exactly one opening, even after a crash.
 5. A new report is never dropped as a duplicate of a different one, whatever a hostile sender crafts.
 6. Nobody can use the collector to flood someone else: a reply is never longer than its request.
+
+## Other rules
+- A duplicate has the same listener's square, beacon, band, second and signal, whoever sends it. A report that differs only in its signal is a new one, though it lengthens nothing.
+- Upper and lower case are alike in squares, beacons and bands. A six-character locator stands for its square, and a fraction of a second is dropped.
+- A report exactly two cycles after the last one continues the opening. One a second later begins another.
+- Beacons in one square and on one band share their openings. Each report holds the opening for two cycles of its own beacon.
+- A report has to name a listed beacon and that beacon's band. The list is read at the start, and changing it doesn't change the saved openings.
+- An opening that begins in the coming minute, by a listener's fast clock, is in neither list until then.
+- A late report inside a closed opening is counted, and the opening is logged as revised and then as closed again.
+- A datagram that's over 1,200 bytes, isn't a request, or is shorter than its refusal gets no reply.
+- An unknown cursor gives the first page. An opening that's revised between two pages may be on both or neither.
+- All the addresses in an IPv6 /48 share one quota.
