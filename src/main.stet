@@ -13,6 +13,7 @@ import server/saved_state
 import server/saved_state_disk
 import ./beacons
 import ./quota { PerMinute }
+import ./seen
 import ./state { database }
 import ./talk
 import ./timers
@@ -24,7 +25,14 @@ data Options is cli.Cli {
   per_minute: PerMinute = 60_000,  // how many requests one address may make in a minute
 }
 
+// No other code can choose the key.
+claim never uses seen.Seen.offer_hash_key except [choose_hash_key]
+
 fn choose_hash_key() {
+  claim before state.State.offer_hash_key(_, offered) {
+    any Random.bytes(_) returned drawn { drawn == offered[..] }
+  }
+
   var key = [u8(0); 16]
   key.copy_from(Random.bytes(16))
   database.change(rules.no_caller(), (state, _) => state.offer_hash_key(key))

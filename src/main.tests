@@ -1,8 +1,9 @@
 // These tests run the real main on a simulated network, disk and clock.
 import tasks
+import server/store
 import server/scenarios {
-  becomes_true, checkpoint, day, move_clock, power_loss, send_sigterm, set_disk_fault, start,
-  start_command, udp_connect_to, wait, write_bytes,
+  becomes_true, checkpoint, day, main_host, move_clock, power_loss, send_sigterm, set_disk_fault,
+  start, start_command, udp_connect_to, wait, write_bytes,
 }
 
 with scenarios
@@ -93,6 +94,28 @@ test "a duplicate is still known after a power failure" {
     power_loss()
     start([])
     expect hear("09:00:00") == "DUPLICATE\n"
+  })
+}
+
+// Stops the server, and returns where it has stored each report that it remembers.
+fn stop_and_list_buckets(folder: Path) -> List<seen.BucketKey> {
+  send_sigterm()
+  main_host().run_function(() => {
+    with saved_state.Store = saved_state_disk.open_in(database, folder) {
+      store.read_state(database.state(), saved => saved.seen.buckets.all().keys())
+    }
+  })
+}
+
+test "each new server hashes reports with a key of its own" {
+  with_server(() => {
+    expect hear("09:00:00") == "OK\n"
+    [first] = stop_and_list_buckets("data") else panic("one report is stored")
+
+    start(["--listen", "127.0.0.1:8090", "--beacons", "beacons.json", "--data", "other"])
+    expect hear("09:00:00") == "OK\n"
+    [second] = stop_and_list_buckets("other") else panic("one report is stored")
+    expect first != second
   })
 }
 

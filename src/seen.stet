@@ -34,6 +34,11 @@ pub Seen is store.Tables
 
 pub fn Seen.new() -> Seen { Seen {} }
 
+// Whether this has the key that `earlier` had, if it had one.
+pub spec fn Seen.keeps_key_of(self, earlier: Seen) -> Bool {
+  earlier.hash_key is none or @hash_key == earlier.hash_key
+}
+
 // Call this before adding a report. The first key stays, because saved reports are found by it.
 pub fn Seen.offer_hash_key(edit self, key: HashKey) {
   if @hash_key is none { @hash_key = key }

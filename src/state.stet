@@ -20,6 +20,7 @@ pub State is saved_state.Stored {
       proved require if before.openings.is_valid() { after.openings.is_valid() }
       proved require if before.openings.is_valid() { after.openings.includes(before.openings) }
       proved require after.openings.closed_in_time(before.openings, tx.now)
+      proved require after.seen.keeps_key_of(before.seen)
       proved require every report: Report {
         if before.seen.keeps_out(report) { after.seen.keeps_out(report) }
       }
