@@ -1,4 +1,6 @@
 // These tests run the real main on a simulated network, disk and clock.
+import file_details
+import io
 import tasks
 import server/store
 import server/scenarios {
@@ -15,14 +17,11 @@ const beacon_list = `
   ]
   `
 
+const arguments: List<Text> = ["--listen", "127.0.0.1:8090", "--beacons", "beacons.json"]
+
 // A scene begins just after 09:00 on 2027-03-01.
 fn with_server(flags: List<Text> = [], scene: fn()) {
-  scenarios.run(
-    main,
-    settings: ["--listen", "127.0.0.1:8090", "--beacons", "beacons.json"] + flags,
-    files: [("beacons.json", beacon_list)],
-    scene,
-  )
+  scenarios.run(main, settings: arguments + flags, files: [("beacons.json", beacon_list)], scene)
 }
 
 // Returns the reply, which is empty if none arrives within a second.
@@ -112,11 +111,49 @@ test "each new server hashes reports with a key of its own" {
     expect hear("09:00:00") == "OK\n"
     [first] = stop_and_list_buckets("data") else panic("one report is stored")
 
-    start(["--listen", "127.0.0.1:8090", "--beacons", "beacons.json", "--data", "other"])
+    start(arguments + ["--data", "other"])
     expect hear("09:00:00") == "OK\n"
     [second] = stop_and_list_buckets("other") else panic("one report is stored")
     expect first != second
   })
+}
+
+test "no other user can read the data, which holds the hash key" {
+  // A scene makes the default folder itself, so this leaves one for the server to make.
+  with_server(flags: ["--data", "fresh"], () => {
+    expect hear("09:00:00") == "OK\n"
+    send_sigterm()
+    main_host().run_function(() => {
+      folder: Path = "fresh"
+      inside = io.walk(folder, enter: _ => true).map(it => it.path)
+      expect not inside.is_empty()
+      for path in inside + [folder] {
+        mode = file_details.metadata(path, follow: false)?.mode else panic("it was just listed")
+        expect (mode & 0o077) == 0
+      }
+    })
+  })
+}
+
+// The setting belongs to the server's process, so this asks from inside it.
+fn main_then_print_modes() -> u8 {
+  exit_code = main()
+  Console.line("new files are private: {FileInfo.are_new_files_private()}")
+  exit_code
+}
+
+// The store makes its own files private either way, so their modes don't show this.
+test "any other file that the server might make is private too" {
+  scenarios.run(
+    main_then_print_modes,
+    settings: arguments,
+    files: [("beacons.json", beacon_list)],
+    () => {
+      since = checkpoint()
+      send_sigterm()
+      expect since.output().contains("new files are private: true")
+    },
+  )
 }
 
 test "whatever fails, an accepted report is in exactly one opening" {

@@ -9,6 +9,7 @@ import socket
 import subprocess
 import sys
 import time
+from pathlib import Path
 
 LISTENERS = int(sys.argv[1]) if len(sys.argv) > 1 else 200
 IN_FLIGHT = 100
@@ -74,6 +75,15 @@ def check_largest_datagram():
         assert client.recv(2000) == b"OK 0\n"
 
 
+def check_data_is_private():
+    paths = [Path("data"), *Path("data").rglob("*")]
+    assert any(path.is_file() for path in paths), "nothing was saved"
+    for path in paths:
+        assert path.stat().st_mode & 0o077 == 0, f"other users can reach {path}"
+
+
+os.umask(0)  # So only the server's own choice of modes can keep its data private.
+
 with open("beacons.json", "w") as file:
     json.dump([{"name": "ALPHA", "square": "FN31", "band": "20m", "cycle_seconds": 3600}], file)
 
@@ -90,5 +100,6 @@ with open("server.log", "w") as log:
         check_largest_datagram()
         server.terminate()
         assert server.wait(30) == 0, "the server didn't stop cleanly"
+        check_data_is_private()
     finally:
         server.kill()
