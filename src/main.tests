@@ -4,8 +4,8 @@ import io
 import tasks
 import server/store
 import server/scenarios {
-  becomes_true, checkpoint, day, main_host, move_clock, power_loss, send_sigterm, set_disk_fault,
-  start, start_command, udp_connect_to, wait, write_bytes,
+  becomes_true, checkpoint, day, host, main_host, move_clock, power_loss, send_sigterm,
+  set_disk_fault, start, start_command, udp_connect_to, wait, write_bytes,
 }
 
 with scenarios
@@ -301,6 +301,31 @@ test "a sender who is over its quota is refused for a while" {
     wait(2m)
     expect hear("09:00:01") == "OK\n"
   })
+}
+
+// Asks from a new port of this machine.
+fn ask_from(machine: Str, query: Str) -> Text {
+  host(machine).run_function(() => {
+    :ok(socket) = Udp.connect("server", 8090) else panic("the server has a name")
+    expect Udp.write(socket, query.pad_end(1_200)) is :sent
+    var reply = List<u8>()
+    expect Udp.receive(socket, edit reply, 1_200) is :ok(_, _)
+    reply.utf8_lossy()
+  })
+}
+
+test "one sender can't use up another's quota, or renew its own by changing ports" {
+  scenarios.run(
+    main,
+    settings: ["--listen", "0.0.0.0:8090", "--beacons", "beacons.json", "--per-minute", "2"],
+    files: [("beacons.json", beacon_list)],
+    () => {
+      for machine in ["flooder", "listener"] {
+        replies = List.filled_by(4, _ => ask_from(machine, "PAST"))
+        expect replies == ["OK 0\n", "OK 0\n", "ERR busy\n", "ERR busy\n"]
+      }
+    },
+  )
 }
 
 test "SIGTERM stops the server cleanly" {
