@@ -22,6 +22,19 @@ pub data Opening {
   is_closed: Bool = false,  // Its end has been noticed and logged.
 }
 
+// Whether this is the opening that was there `earlier`, which may have been closed since.
+pub spec fn Opening.is_same_or_closed(self, earlier: Opening?) -> Bool {
+  earlier is some(was) and (self == was or self == Opening { ..was, is_closed: true })
+}
+
+// A report, and the beacon that it names.
+pub data Reception { report: Report, beacon: Beacon }
+
+pub spec fn Reception.is_inside(self, id: Id, opening: Opening) -> Bool {
+  id.0 == channel_of(@beacon.square, @report.listener, @report.band)
+    and id.1 <= @report.time <= opening.last_heard
+}
+
 pub data OpeningIndexes {
   first_heard: store.Index<Second>,
   unclosed: store.Index<Channel>,

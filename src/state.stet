@@ -20,9 +20,23 @@ pub State is saved_state.Stored {
       proved require if before.openings.is_valid() { after.openings.is_valid() }
       proved require if before.openings.is_valid() { after.openings.includes(before.openings) }
       proved require after.openings.closed_in_time(before.openings, tx.now)
+      proved require after.changed_only_by_new_reports(before)
       proved require after.seen.keeps_key_of(before.seen)
       proved require every report: Report {
         if before.seen.keeps_out(report) { after.seen.keeps_out(report) }
+      }
+    }
+  }
+}
+
+// Whether each opening is as it was `before`, apart from closing, unless a new report is inside it.
+spec fn State.changed_only_by_new_reports(self, before: State) -> Bool {
+  every id: openings.Id {
+    if @openings.rows.row(id) is some(opening) {
+      opening.is_same_or_closed(before.openings.rows.row(id)) or any heard: openings.Reception {
+        not before.seen.keeps_out(heard.report)
+          and @seen.has(heard.report)
+          and heard.is_inside(id, opening)
       }
     }
   }
@@ -52,6 +66,10 @@ pub fn State.record(edit self, report: Report, beacon: Beacon, now: Moment) -> O
   claim if succeeds and result is :accepted(change) {
     change.id.0 == openings.channel_of(beacon.square, report.listener, report.band)
       and @openings.holds_at(change.id, report.time, report.time + 2 * beacon.cycle_seconds)
+  }
+
+  claim if succeeds and result is :accepted(change) {
+    openings.Reception { report, beacon }.is_inside(change.id, change.opening)
   }
 
   if report.time > now.seconds() + clock_tolerance { fail :future }
