@@ -3,6 +3,7 @@
 // on the order in which reports arrive.
 import server/store
 import ./beacons { Beacon }
+import ./history { History }
 import ./report { Band, Decibels, Report, Second, Square }
 
 // A path, from a beacon's square to a listener's, and a band, as in "FN31 IO91 20m". It's one text
@@ -34,6 +35,9 @@ pub spec fn Reception.is_inside(self, id: Id, opening: Opening) -> Bool {
   id.0 == channel_of(@beacon.square, @report.listener, @report.band)
     and id.1 <= @report.time <= opening.last_heard
 }
+
+// The last second of the two cycles that follow it.
+pub spec fn Reception.open_until(self) -> Int { @report.time + 2 * @beacon.cycle_seconds }
 
 pub data OpeningIndexes {
   first_heard: store.Index<Second>,
@@ -144,12 +148,21 @@ fn Openings.touching(self, channel: Channel, first: Second, last: Int) -> List<(
     }
   }
 
+  claim every i in 0..result.size {
+    every j in 0..i { result[i].0 != result[j].0 }
+  }
+
   var found = List<(Id, Opening)>()
   for row in @rows.all().under(channel).through((channel, last)).reversed() {
     invariant every id: Id {
       if @rows.row(id) is some(opening) and id.0 == channel and id.1 <= last {
         found.has((id, opening)) or _rest.rows_left().has(id)
       }
+    }
+
+    invariant every (id, _) in found { not _rest.rows_left().has(id) }
+    invariant every i in 0..found.size {
+      every j in 0..i { found[i].0 != found[j].0 }
     }
 
     // Openings don't overlap, so all the earlier ones have ended too.
@@ -181,6 +194,13 @@ pub fn Openings.add(edit self, report: Report, beacon: Beacon) -> Change {
     id == result.id or @rows.row(id) is none or @rows.row(id) == (old self).rows.row(id)
   }
 
+  // Whatever was accepted before, the openings' figures are now those of that and this report.
+  claim every past: History {
+    if history.sums_up(old self, past.receptions) {
+      history.sums_up(self, past.receptions + [Reception { report, beacon }])
+    }
+  }
+
   channel = channel_of(beacon.square, report.listener, report.band)
   var first_heard = report.time
   var opening = Opening {
@@ -199,11 +219,18 @@ pub fn Openings.add(edit self, report: Report, beacon: Beacon) -> Change {
     invariant first_heard == report.time or any (id, _) in touched { first_heard == id.1 }
     invariant opening.open_until == alone.open_until
       or any (_, it) in touched { opening.open_until == it.open_until }
+    invariant opening.last_heard == report.time
+      or any (_, it) in touched { opening.last_heard == it.last_heard }
+    invariant opening.best_signal == report.signal
+      or any (_, it) in touched { opening.best_signal == it.best_signal }
+    invariant report.signal <= opening.best_signal
+    invariant opening.reports == 1 + touched[..done].sum(it => it.1.reports)
     invariant every (id, it) in touched[..done] {
       @rows.row(id) is none
         and first_heard <= id.1
         and it.last_heard <= opening.last_heard
         and it.open_until <= opening.open_until
+        and it.best_signal <= opening.best_signal
     }
 
     invariant every id: Id {
@@ -218,6 +245,18 @@ pub fn Openings.add(edit self, report: Report, beacon: Beacon) -> Change {
 
   id: Id = (channel, first_heard)
   @rows.insert(id, opening)
+  spec heard = Reception { report, beacon }
+  prove history.joins(id, opening, heard, touched)
+  prove if (old self).is_valid() { @is_valid() }
+  prove if (old self).is_valid() { history.replaces(old self, self, id, opening, touched) }
+  prove every past: History {
+    if history.sums_up(old self, past.receptions) {
+      history.sums_up(self, past.receptions + [heard])
+    }
+  } by {
+    history.adding_keeps_the_sum(old self, self, past.receptions, heard, id, opening, touched)
+  }
+
   kind: ChangeKind = match touched {
     [] => :opened
     [(only_id, only)] if only_id == id and not only.is_closed => :continued
@@ -229,6 +268,10 @@ pub fn Openings.add(edit self, report: Report, beacon: Beacon) -> Change {
 
 // Call this when the index `ends` says that the opening is due.
 pub fn Openings.close(edit self, id: Id, now: Moment) -> Change {
+  claim every past: History {
+    if history.sums_up(old self, past.receptions) { history.sums_up(self, past.receptions) }
+  }
+
   var opening = @rows.get(id) else panic("an opening that's due is there")
   if now.seconds() <= opening.open_until { panic("an opening is due only after its silence") }
   opening.is_closed = true

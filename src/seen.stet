@@ -56,6 +56,13 @@ pub spec fn Seen.has(self, report: Report) -> Bool {
     and bucket.reports.has(report)
 }
 
+// Whether it's stored anywhere at all.
+pub spec fn Seen.stores(self, report: Report) -> Bool {
+  any key: BucketKey {
+    @buckets.row(key) is some(bucket) and bucket.reports.has(report)
+  }
+}
+
 // Whether the report would be dropped or refused.
 pub spec fn Seen.keeps_out(self, report: Report) -> Bool {
   @has(report) or report.time <= @forgotten_through
@@ -70,6 +77,9 @@ pub fn Seen.is_too_old(self, time: Second, now: Moment) -> Bool {
 pub fn Seen.add(edit self, report: Report) -> Bool {
   claim result == not (old self).has(report)
   claim every other: Report { @has(other) == ((old self).has(other) or other == report) }
+  claim every other: Report {
+    if @stores(other) { (old self).stores(other) or other == report }
+  }
 
   key = @bucket_key(report)
   var bucket = @buckets.get(key) else Bucket { reports: [] }

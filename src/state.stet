@@ -2,6 +2,7 @@
 import server/saved_state
 import server/store
 import ./beacons { Beacon }
+import ./history { History }
 import ./openings { Openings }
 import ./refusal { Refusal }
 import ./report { Report }
@@ -21,6 +22,10 @@ pub State is saved_state.Stored {
       proved require if before.openings.is_valid() { after.openings.includes(before.openings) }
       proved require after.openings.closed_in_time(before.openings, tx.now)
       proved require after.changed_only_by_new_reports(before)
+      proved require every past: History {
+        if before.has_accepted(past.receptions) { after.goes_on_from(past.receptions) }
+      }
+
       proved require after.seen.keeps_key_of(before.seen)
       proved require every report: Report {
         if before.seen.keeps_out(report) { after.seen.keeps_out(report) }
@@ -42,7 +47,30 @@ spec fn State.changed_only_by_new_reports(self, before: State) -> Bool {
   }
 }
 
-pub proof fn new_state_is_valid() { claim State {}.openings.is_valid() }
+// Whether this is what's saved after accepting just those receptions, each of them once.
+spec fn State.has_accepted(self, receptions: [openings.Reception]) -> Bool {
+  history.sums_up(@openings, receptions)
+    and every heard in receptions { @seen.keeps_out(heard.report) }
+    and every report: Report {
+      if @seen.stores(report) {
+        any heard in receptions { heard.report == report }
+      }
+    }
+    and every i in 0..receptions.size {
+      every j in 0..i { receptions[i].report != receptions[j].report }
+    }
+}
+
+// Whether it has accepted just those receptions, or those and one whose report it now stores.
+spec fn State.goes_on_from(self, earlier: [openings.Reception]) -> Bool {
+  @has_accepted(earlier) or any heard: openings.Reception {
+    @seen.has(heard.report) and @has_accepted(earlier + [heard])
+  }
+}
+
+pub proof fn new_state_is_valid() {
+  claim State {}.openings.is_valid(), State {}.has_accepted([])
+}
 
 pub fn State.offer_hash_key(edit self, key: HashKey) { @seen.offer_hash_key(key) }
 
@@ -70,6 +98,14 @@ pub fn State.record(edit self, report: Report, beacon: Beacon, now: Moment) -> O
 
   claim if succeeds and result is :accepted(change) {
     openings.Reception { report, beacon }.is_inside(change.id, change.opening)
+  }
+
+  claim if succeeds and result is :accepted(_) {
+    every past: History {
+      if (old self).has_accepted(past.receptions) {
+        @has_accepted(past.receptions + [openings.Reception { report, beacon }])
+      }
+    }
   }
 
   if report.time > now.seconds() + clock_tolerance { fail :future }
