@@ -252,6 +252,27 @@ test "a forgotten report is refused, even if the clock is set back, and its open
   })
 }
 
+test "a report is remembered, and a new one accepted, until it's a whole week old" {
+  with_server(() => {
+    expect hear("09:00:30") == "OK\n"
+    move_clock(day * 7)
+    wait(30s)  // It's now a week after that report.
+    expect hear("09:00:30") == "DUPLICATE\n"
+    expect send("REPORT IO92 ALPHA 20m 2027-03-01T09:00:30Z -12") == "OK\n"
+    expect hear("09:00:29") == "ERR old\n"
+  })
+}
+
+test "a report is removed from the disk once it's over a week old" {
+  with_server(() => {
+    expect hear("08:59:00") == "OK\n" and hear("09:01:00") == "OK\n"
+    move_clock(day * 7)
+    wait(5s)
+    times = stop_and_list_buckets("data").map(key => "{Moment.from_seconds(key.0)}")
+    expect times == ["2027-03-01T09:01:00.000Z"]
+  })
+}
+
 test "a report from the future is refused, and can be sent when its time comes" {
   with_server(() => {
     expect hear("09:01:00") == "OK\n"

@@ -65,7 +65,19 @@ pub spec fn Seen.stores(self, report: Report) -> Bool {
 
 // Whether the report would be dropped or refused.
 pub spec fn Seen.keeps_out(self, report: Report) -> Bool {
-  @has(report) or report.time <= @forgotten_through
+  @has(report) or @has_forgotten(report.time)
+}
+
+// Whether it no longer knows which reports of this time it has accepted.
+pub spec fn Seen.has_forgotten(self, time: Int) -> Bool { time <= @forgotten_through }
+
+// Whether all the times that were forgotten since `earlier` are over a week before `now`.
+pub spec fn Seen.forgot_in_time(self, earlier: Seen, now: Moment) -> Bool {
+  every time: Second {
+    if @has_forgotten(time) {
+      earlier.has_forgotten(time) or now.seconds() - time > 7 * 86_400
+    }
+  }
 }
 
 // Whether a report of this time is too old to be told from a duplicate.
@@ -90,7 +102,8 @@ pub fn Seen.add(edit self, report: Report) -> Bool {
 }
 
 // Forgets a bucket that has expired, and to save on changes, a batch of others of the same time.
-pub fn Seen.forget(edit self, key: BucketKey) {
+pub fn Seen.forget(edit self, key: BucketKey, now: Moment) {
+  if now.seconds() <= key.0 + memory_span { panic("a bucket expires only after a week") }
   @forgotten_through = max(@forgotten_through, key.0)
   @buckets.remove(key)
   _ = @buckets.remove_range(:under(key.0), limit: 1_000)

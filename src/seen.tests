@@ -40,7 +40,7 @@ test "forgetting removes only the reports that are then too old" {
   var seen = seen_with_key(1)
   later = Report { ..heard, time: 1_001 }
   expect seen.add(heard) and seen.add(Report { ..heard, signal: 3 }) and seen.add(later)
-  seen.forget(seen.bucket_key(heard))
+  seen.forget(seen.bucket_key(heard), Moment.from_seconds(heard.time + 7 * 86_400 + 1))
   expect seen.buckets.all().keys() == [seen.bucket_key(later)]
   now = Moment.from_seconds(1_000)
   expect seen.is_too_old(heard.time, now) and not seen.is_too_old(later.time, now)

@@ -26,6 +26,7 @@ pub State is saved_state.Stored {
         if before.has_accepted(past.receptions) { after.goes_on_from(past.receptions) }
       }
 
+      proved require after.seen.forgot_in_time(before.seen, tx.now)
       proved require after.seen.keeps_key_of(before.seen)
       proved require every report: Report {
         if before.seen.keeps_out(report) { after.seen.keeps_out(report) }
@@ -72,6 +73,10 @@ pub proof fn new_state_is_valid() {
   claim State {}.openings.is_valid(), State {}.has_accepted([])
 }
 
+pub proof fn new_state_keeps_nothing_out(report: Report) {
+  claim not State {}.seen.keeps_out(report)
+}
+
 pub fn State.offer_hash_key(edit self, key: HashKey) { @seen.offer_hash_key(key) }
 
 // How many seconds ahead of ours a listener's clock may be.
@@ -88,6 +93,16 @@ pub fn State.record(edit self, report: Report, beacon: Beacon, now: Moment) -> O
   claim if (old @seen).keeps_out(report) { fails or result is :duplicate }
   claim if -7 * 86_400 <= report.time - now.seconds() <= 60 and not (old @seen).keeps_out(report) {
     succeeds and result is :accepted(_)
+  }
+
+  // It's refused for just these reasons.
+  spec age = now.seconds() - report.time
+  claim if age < -60 {
+    fails :future
+  } else if age > 7 * 86_400 or (old @seen).has_forgotten(report.time) {
+    fails :old
+  } else {
+    succeeds
   }
 
   claim if fails or result is :duplicate { identical(@openings, old @openings) }
@@ -118,4 +133,4 @@ pub fn State.close_opening(edit self, id: openings.Id, now: Moment) -> openings.
   @openings.close(id, now)
 }
 
-pub fn State.forget_reports(edit self, key: BucketKey) { @seen.forget(key) }
+pub fn State.forget_reports(edit self, key: BucketKey, now: Moment) { @seen.forget(key, now) }

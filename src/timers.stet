@@ -19,4 +19,4 @@ fn close(edit state: State, edit tx: Tx, id: Id) {
   events.log_change(edit tx, state.close_opening(id, tx.now))
 }
 
-fn forget(edit state: State, edit _tx: Tx, key: BucketKey) { state.forget_reports(key) }
+fn forget(edit state: State, edit tx: Tx, key: BucketKey) { state.forget_reports(key, tx.now) }
