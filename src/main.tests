@@ -118,6 +118,44 @@ test "each new server hashes reports with a key of its own" {
   })
 }
 
+// Runs a new server, and returns all that it replied, printed and logged, less the log's times.
+fn transcript_of_new_server() -> List<Text> {
+  began = Clock.now()
+  since = checkpoint()
+  start([])
+  var replies = List<Text>()
+  for n in 0..10 {
+    replies.push(send("REPORT IO9{n} ALPHA 20m 2027-03-01T09:00:00Z -12"))
+  }
+
+  replies += [hear("09:00:00"), hear("09:05:00"), ask("CURRENT"), send("PAST")]
+  replies.push(send("REPORT IO91 ALPHA 20m 2027-02-01T09:00:00Z -12"))
+  wait(3m)
+  replies.push(ask("PAST"))
+  send_sigterm()
+
+  main_host().run_function(() => io.remove_tree("data"))
+  move_clock(began - Clock.now())
+  replies + [since.output()] + since.log_lines().map(line => Text(line.cut(',').1 else line))
+}
+
+test "nothing that a server replies or logs depends on its hash key" {
+  scenarios.run(
+    main,
+    autostart: false,
+    settings: arguments,
+    files: [("beacons.json", beacon_list)],
+    () => {
+      first = transcript_of_new_server()
+      for word in ["DUPLICATE", "ERR future", "ERR old", "MORE", "listening", "opening closed"] {
+        expect first.any(it => it.contains(word))
+      }
+
+      expect transcript_of_new_server() == first
+    },
+  )
+}
+
 test "no other user can read the data, which holds the hash key" {
   // A scene makes the default folder itself, so this leaves one for the server to make.
   with_server(flags: ["--data", "fresh"], () => {

@@ -103,6 +103,14 @@ pub fn Seen.add(edit self, report: Report) -> Bool {
 
 // Forgets a bucket that has expired, and to save on changes, a batch of others of the same time.
 pub fn Seen.forget(edit self, key: BucketKey, now: Moment) {
+  claim every time: Int {
+    @has_forgotten(time) == ((old self).has_forgotten(time) or time <= key.0)
+  }
+
+  claim every report: Report {
+    report.time <= key.0 or @has(report) == (old self).has(report)
+  }
+
   if now.seconds() <= key.0 + memory_span { panic("a bucket expires only after a week") }
   @forgotten_through = max(@forgotten_through, key.0)
   @buckets.remove(key)

@@ -5,8 +5,10 @@ import ./beacons { Beacon }
 import ./history { History }
 import ./openings { Openings }
 import ./refusal { Refusal }
-import ./report { Report }
+import ./report { Report, Second }
 import ./seen { BucketKey, HashKey, Seen }
+
+part proofs/secrecy
 
 pub type State { pub readonly seen: Seen = Seen(), pub readonly openings: Openings = Openings() }
 
