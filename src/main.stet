@@ -25,6 +25,9 @@ data Options is cli.Cli {
   per_minute: PerMinute = 60_000,  // how many requests one address may make in a minute
 }
 
+// No other code can send a datagram, so its claim that replies are short covers them all.
+claim never uses Udp except [Udp.listen, Udp.receive, Udp.close, talk.handle_datagram]
+
 // No other code can choose the key.
 claim never uses seen.Seen.offer_hash_key except [choose_hash_key]
 

@@ -353,6 +353,19 @@ test "a reply goes only to a request, and only if it's no longer" {
   })
 }
 
+test "a datagram that's empty or too long gets no reply, and the server carries on" {
+  with_server(() => {
+    expect send("PAST".pad_end(1_201)) == ""
+    expect send("REPORT IO91 ALPHA 20m 2027-03-01T09:00:00Z -12".pad_end(1_201)) == ""
+    main_host().run_function(() => {
+      :ok(socket) = Udp.connect("127.0.0.1", 8090) else panic("it's an address")
+      expect Udp.write(socket, []) is :sent
+    })
+
+    expect hear("09:00:00") == "OK\n"
+  })
+}
+
 test "a sender who is over its quota is refused for a while" {
   with_server(flags: ["--per-minute", "2"], () => {
     expect hear("09:00:00") == "OK\n" and ask("PAST") == "OK 0\n"

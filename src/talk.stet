@@ -38,6 +38,12 @@ fn next_datagram(socket: net.Socket) -> tasks.Next<Datagram> {
 }
 
 fn handle_datagram(socket: net.Socket, settings: Settings, datagram: Datagram) {
+  claim never uses Udp except [Udp.reply]
+  claim Udp.reply.calls.size <= 1
+  claim before Udp.reply(_, to, bytes) {
+    to == datagram.sender and bytes.size <= datagram.bytes.size
+  }
+
   reply = reply_to(settings, datagram) else return
 
   // The sender's address may be forged, so a longer reply would help to flood someone else.
