@@ -14,6 +14,14 @@ pub type Beacons = Map<BeaconName, Beacon>
 pub fn load(file: Path) -> Beacons { by_name(settings.json_file<List<Beacon>>(file)) }
 
 fn by_name(list: [Beacon]) -> Beacons {
+  claim if succeeds {
+    every beacon in list { result.get(beacon.name) == beacon }
+  }
+
+  claim if succeeds {
+    every name, beacon in result { name == beacon.name and list.has(beacon) }
+  }
+
   var beacons = Beacons()
   for beacon in list {
     if beacons.has(beacon.name) {

@@ -12,6 +12,7 @@ import server/rules
 import server/saved_state
 import server/saved_state_disk
 import ./beacons
+import ./openings
 import ./quota { PerMinute }
 import ./seen
 import ./state { database }
@@ -27,6 +28,9 @@ data Options is cli.Cli {
 
 // No other code can send a datagram, so its claim that replies are short covers them all.
 claim never uses Udp except [Udp.listen, Udp.receive, Udp.close, talk.handle_datagram]
+
+// Reports come only from datagrams, so no other change can make one up.
+claim never uses openings.Openings.add except [talk.record]
 
 // No other code can choose the key.
 claim never uses seen.Seen.offer_hash_key except [choose_hash_key]

@@ -12,6 +12,10 @@ pub type Channel = Text
 
 pub fn channel_of(from: Square, to: Square, band: Band) -> Channel { "{from} {to} {band}" }
 
+pub proof fn channels_differ(a: (Square, Square, Band), b: (Square, Square, Band)) {
+  claim (channel_of(a.0, a.1, a.2) == channel_of(b.0, b.1, b.2)) == (a == b)
+}
+
 // An opening's channel, and when it was first heard.
 pub type Id = (Channel, Second)
 

@@ -4,6 +4,7 @@ import logging
 import net
 import tasks
 import server/rules
+import server/saved_state
 import server/store
 import ./beacons { Beacons }
 import ./events
@@ -12,7 +13,7 @@ import ./queries { Query }
 import ./quota { PerMinute }
 import ./refusal { Refusal }
 import ./report { Report }
-import ./state { database }
+import ./state { State, database }
 
 pub data Settings { network: Beacons, per_minute: PerMinute }
 
@@ -78,8 +79,26 @@ fn reply_to(settings: Settings, datagram: Datagram) -> Text? {
 
 // Returns the reply, once the report is on disk.
 fn record(network: Beacons, report: Report) -> Text {
+  // What's recorded is this report, with the listed beacon that it names.
+  claim before State.record(_, heard, beacon, _) {
+    heard == report and network.get(report.beacon) == beacon and beacon.band == report.band
+  }
+
+  // A report of a listed beacon is put to the store, and the reply says what was saved.
+  claim if network.get(report.beacon)?.band == report.band { saved_state.Database.change called }
+
+  claim if succeeds {
+    any State.record(_, _, _, _) returned outcome {
+      result == if outcome is :duplicate { "DUPLICATE\n" } else { "OK\n" }
+    }
+  }
+
+  claim if succeeds { saved_state.Database.change returned _ }
+
   beacon = beacons.sender_of(network, report)
   outcome = database.change(rules.no_caller(), (state, tx) => {
+    claim before State.record(_, _, _, now) { now == old tx.now }
+
     recorded = state.record(report, beacon, tx.now)
     if recorded is :accepted(change) { events.log_change(edit tx, change) }
     recorded
