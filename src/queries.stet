@@ -33,6 +33,13 @@ pub fn answer(openings: Openings, query: Query, now: Moment) -> Text {
 
 // Current openings are in order of channel, and past ones have the latest to begin first.
 fn find(openings: Openings, query: Query, now: Moment) -> Page<(Id, Opening)> {
+  claim every (id, opening) in result.items {
+    openings.rows.row(id) == opening and match query.tense {
+      :current => id.1 <= now.seconds() <= opening.open_until
+      :past => opening.is_closed or now.seconds() > opening.open_until
+    }
+  }
+
   rows = openings.rows
   match (query.tense, query.channel) {
     (:current, none) => page_of(rows.all_by(it => it.unclosed), query, now)
