@@ -23,5 +23,7 @@
 - An opening that begins in the coming minute, by a listener's fast clock, is in neither list until then.
 - A late report inside a closed opening is counted, and the opening is logged as revised and then as closed again.
 - A datagram that's over 1,200 bytes, isn't a request, or is shorter than its refusal gets no reply.
+- Past openings that began in the same second are listed in reverse order of path and band.
+- If the clock is set back, an opening that was closed stays past, and a report is still refused as `old` if it's no later than one that was forgotten.
 - An unknown cursor gives the first page. An opening that's revised between two pages may be on both or neither.
 - All the addresses in an IPv6 /48 share one quota.

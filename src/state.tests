@@ -1,32 +1,47 @@
 // A model of the spec, which keeps every report and works the openings out afresh.
+import time
 import ./queries { Query, Tense }
-import ./report { Decibels, Second, Square }
+import ./report { Decibels, Square }
 
 // The first two share a path and a band.
 const network = [
   Beacon { name: "QUICK", square: "FN31", band: "20m", cycle_seconds: 1 },
   Beacon { name: "SLOW", square: "FN31", band: "20m", cycle_seconds: 3 },
   Beacon { name: "LOW", square: "FN31", band: "40m", cycle_seconds: 2 },
+  Beacon { name: "FAR", square: "JO62", band: "20m", cycle_seconds: 2 },
 ]
 
-data Channel { from: Text, to: Text, band: Text }
+const week = 7 * 24 * 60 * 60
 
 data Reception { beacon: Beacon, listener: Square, time: Second, signal: Decibels }
 
-data Summary { channel: Channel, first: Int, last: Int, reports: Int, best_signal: Int }
+fn Reception.channel(self) -> Text { [@beacon.square[..], @listener, @beacon.band].join(" ") }
 
-fn Reception.channel(self) -> Channel {
-  Channel { from: @beacon.square, to: @listener, band: @beacon.band }
+// An opening's receptions, in order of time.
+type Run = List<Reception>
+
+fn is_silent(run: Run, time: Int) -> Bool {
+  run.all(it => time - it.time > 2 * it.beacon.cycle_seconds)
 }
 
-fn is_silent(receptions: [Reception], time: Int) -> Bool {
-  receptions.all(it => time - it.time > 2 * it.beacon.cycle_seconds)
+fn stamp(second: Int) -> Text { "{time.Timestamp.of(Moment.from_seconds(second))}" }
+
+fn model_line(run: Run) -> Text {
+  (first, last) = (run[0].time, run[run.size - 1].time)
+  best_signal = run.map(it => Int(it.signal)).max() else panic("it has a reception")
+  "{run[0].channel()} {stamp(first)} {stamp(last)} {last - first} {run.size} {best_signal}"
 }
 
-// Returns each opening's receptions, in order of time.
-fn model_openings(receptions: [Reception]) -> List<List<Reception>> {
-  var found = List<List<Reception>>()
-  for next in receptions.sorted_by(it => it.time) {
+type Model {
+  now: Int = 1_010,
+  accepted: List<Reception> = [],
+  forgotten: List<Reception> = [],
+  closed: List<Run> = [],  // These stay past if the clock is set back, until a report revises them.
+}
+
+fn Model.runs(self) -> List<Run> {
+  var found = List<Run>()
+  for next in @accepted.sorted_by(it => it.time) {
     match found.find_where(
       it => it[0].channel() == next.channel() and not is_silent(it, next.time)
     ) {
@@ -38,92 +53,164 @@ fn model_openings(receptions: [Reception]) -> List<List<Reception>> {
   found
 }
 
-fn model_answer(receptions: [Reception], tense: Tense, now: Int) -> Set<Summary> {
-  begun = model_openings(receptions).filter(it => it[0].time <= now)
-  Set.of(begun.filter(it => is_silent(it, now) == (tense == :past)).map(run => Summary {
-    channel: run[0].channel(),
-    first: run[0].time,
-    last: run[run.size - 1].time,
-    reports: run.size,
-    best_signal: run.map(it => Int(it.signal)).max() else panic("it has a reception"),
-  }))
-}
-
-fn parse_summary(line: Str) -> Summary? {
-  [from, to, band, first, last, lasted, reports, best_signal] = line.words().list() else return none
-  summary = Summary {
-    channel: Channel { from, to, band },
-    first: try report.parse_time(first),
-    last: try report.parse_time(last),
-    reports: try reports.to_int(),
-    best_signal: try best_signal.to_int(),
+fn Model.hear(edit self, heard: Reception) -> Verdict {
+  if heard.time - @now > 60 { return :refused(:future) }
+  if @now - heard.time > week or @forgotten.any(it => it.time >= heard.time) {
+    return :refused(:old)
   }
 
-  expect lasted.to_int() == summary.last - summary.first
-  summary
+  if @accepted.has(heard) { return :duplicate }
+  @accepted.push(heard)
+  :accepted
 }
 
-// Reads every page of the reply.
-fn State.answer(self, tense: Tense, now: Int) -> Set<Summary> {
-  var found = Set<Summary>(), query = Query { tense, channel: none }
+fn Model.close_due(edit self) { @closed += @runs().filter(run => is_silent(run, @now)) }
+
+fn Model.forget_due(edit self) { @forgotten += @accepted.filter(it => @now - it.time > week) }
+
+// Returns the openings in the order that they're listed.
+fn Model.listed(self, tense: Tense) -> List<Run> {
+  runs = @runs()
+  past = runs.filter(run => is_silent(run, @now) or @closed.has(run))
+  match tense {
+    :current => runs
+      .filter(run => run[0].time <= @now and not past.has(run))
+      .sorted_by(run => run[0].channel())
+    :past => past.sorted_by(run => (run[0].time, run[0].channel())).reversed()
+  }
+}
+
+// Follows the cursors, and expects each page to have the next eight of these openings.
+fn State.expect_pages(self, take query: Query, now: Int, runs: [Run]) {
+  var left = runs.map(run => model_line(run))
   loop {
-    lines = queries.answer(@openings, query, Moment.from_seconds(now)).lines().map(it => Text(it))
-    for summary in lines.filter_map(it => parse_summary(it)) { expect found.add(summary) }
-    query.cursor = lines.last()?.strip_prefix("MORE ") else return found
+    page = copy left.first_items(8)
+    left.remove_range(0, page.size)
+    expected = "OK {page.size}\n" + page.map(line => "{line}\n").join("")
+    reply = queries.answer(@openings, query, Moment.from_seconds(now))
+    if left.is_empty() {
+      expect reply == expected
+      return
+    }
+
+    some(cursor) = reply.strip_prefix("{expected}MORE ") else panic("{reply} isn't {expected}")
+    query.cursor = cursor.trim_suffix("\n")
   }
 }
 
-fn State.hear(edit self, reception: Reception, now: Int) -> Outcome {
-  Reception { beacon, listener, time, signal } = reception
-  heard = Report { listener, beacon: beacon.name, band: beacon.band, time, signal }
-  @record(heard, beacon, Moment.from_seconds(now))
-}
+// One has no openings, and "20" begins as "20m" does.
+const asked_channels: List<Text> = [
+  "FN31 FN32 20m", "FN31 IO91 20m", "FN31 IO91 40m", "JO62 IO91 20m", "FN31 IO91 20",
+]
 
-fn State.close_due(edit self, now: Int) {
-  moment = Moment.from_seconds(now)
-  for id in @openings.rows.all_by(it => it.ends.index).through(moment).keys() {
-    _ = @close_opening(id, moment)
+fn State.expect_answers(self, model: Model) {
+  for tense in Tense.all {
+    runs = model.listed(tense)
+    @expect_pages(Query { tense, channel: none }, model.now, runs)
+    for channel in asked_channels {
+      on_channel = runs.filter(run => run[0].channel() == channel)
+      @expect_pages(Query { tense, channel }, model.now, on_channel)
+    }
   }
 }
 
-fn new_state() -> State {
-  var state = State {}
-  state.offer_hash_key([7; 16])
-  state
+fn State.expect_verdict(edit self, edit model: Model, reception: Reception) {
+  Reception { beacon, listener, time: second, signal } = reception
+  heard = Report { listener, beacon: beacon.name, band: beacon.band, time: second, signal }
+  expect @verdict(heard, beacon, Moment.from_seconds(model.now)) == model.hear(reception)
+}
+
+fn State.close_due(edit self, now: Moment) {
+  for id in @openings.rows.all_by(it => it.ends.index).through(now).keys() {
+    _ = @close_opening(id, now)
+  }
+}
+
+fn State.forget_due(edit self, now: Moment) {
+  for key in @seen.buckets.all_by(it => it.expires.index).through(now).keys() {
+    @forget_reports(key, now)
+  }
 }
 
 // These are small, so that reports often tie, repeat and just touch.
-type BeaconIndex = Int where 0 <= it <= 2
+type BeaconIndex = Int where 0 <= it <= 3
 type Offset = Int where 0 <= it <= 30
 
-type Step = hear(BeaconIndex, Bool, Offset, Bool) | repeat(Offset) | tick | close_due
+// In the first era some reports are from the future, and in the last some are too old.
+table Era | start: Int {
+  early   | 940
+  timely  | 1_000
+  late    | 1_000 + week
+}
 
-test "the openings agree with the model, in any order and however late closing is" (
+type Step =
+  | hear(BeaconIndex, Bool, Offset, Bool)
+  | repeat(Offset)
+  | crowd(Offset)  // This and the next make more openings than fit on a page.
+  | flicker
+  | tick
+  | set_clock(Era, Offset)
+  | close_due
+  | forget_due
+
+fn receptions_in(step: Step, model: Model) -> List<Reception> {
+  usual = Reception { beacon: network[0], listener: "IO91", time: 1_000, signal: -20 }
+  match step {
+    :hear(at, is_near, offset, is_loud) => [
+      Reception {
+        beacon: network[at],
+        listener: if is_near { "FN32" } else { "IO91" },
+        time: 1_000 + offset,
+        signal: if is_loud { 5 } else { -20 },
+      },
+    ]
+    :repeat(at) => if model.accepted.get(at) is some(again) { [again] } else { [] }
+    :crowd(offset) =>
+      List.filled_by(9, i => Reception { ..usual, listener: "IO9{i}", time: 1_000 + offset })
+    :flicker => List.filled_by(10, i => Reception { ..usual, time: 1_000 + 3 * i })
+    else => []
+  }
+}
+
+fn compare_with_model(key: HashKey, steps: [Step]) {
+  var state = new_state_with(key), model = Model {}
+  for step in steps {
+    for reception in receptions_in(step, model) { state.expect_verdict(edit model, reception) }
+    match step {
+      :tick => model.now += 3
+      :set_clock(era, offset) => model.now = era.start + offset
+      :close_due => {
+        state.close_due(Moment.from_seconds(model.now))
+        model.close_due()
+      }
+      :forget_due => {
+        state.forget_due(Moment.from_seconds(model.now))
+        model.forget_due()
+      }
+      else => {}
+    }
+
+    state.expect_answers(model)
+  }
+}
+
+test "every reply agrees with the model, in any order, with any key and however late timers are" (
+  key: HashKey,
   steps: List<Step>,
 ) {
-  var state = new_state(), accepted = List<Reception>(), now = 1_010
-  for step in steps {
-    match step {
-      :hear(at, is_near, offset, is_loud) => {
-        reception = Reception {
-          beacon: network[at],
-          listener: if is_near { "FN32" } else { "IO91" },
-          time: 1_000 + offset,
-          signal: if is_loud { 5 } else { -20 },
-        }
+  compare_with_model(key, steps)
+}
 
-        expect (state.hear(reception, now) is :duplicate) == accepted.has(reception)
-        accepted.push_unique(reception)
-      }
-      :repeat(at) => if accepted.get(at) is some(again) {
-        expect state.hear(again, now) is :duplicate
-      }
-      :tick => now += 3
-      :close_due => state.close_due(now)
-    }
-
-    for tense in Tense.all {
-      expect state.answer(tense, now) == model_answer(accepted, tense, now)
-    }
-  }
+test "replies agree with the model at each second in which some reports are forgotten" {
+  compare_with_model([7; 16], [
+    :flicker,
+    :crowd(10),
+    :set_clock(:late, each(0..=30)),
+    :close_due,
+    :forget_due,
+    :flicker,
+    :set_clock(:timely, 10),
+    :flicker,
+    :crowd(11),
+  ])
 }

@@ -1,5 +1,5 @@
-// A sender can't learn anything about the hash key from what happens to its reports. Nothing calls
-// these functions, which take the same step in two states that may have different keys.
+// A sender can't learn anything about the hash key from what happens to its reports. The server
+// never calls these functions, which take the same step in two states that may have different keys.
 part of state
 
 // All that a reply says about a report.
