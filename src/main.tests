@@ -35,7 +35,7 @@ fn hear(time: Str, client: Str = "client") -> Text {
   send("REPORT IO91 ALPHA 20m 2027-03-01T{time}Z -12", client)
 }
 
-fn ask(query: Str) -> Text { send(query.pad_end(1_200)) }
+fn ask(query: Str) -> Text { send(query + " ".repeat(1_200 - query.size)) }
 
 test "an opening is current while it's heard, and past after two silent cycles" {
   with_server(() => {
@@ -67,6 +67,27 @@ test "a long list comes in pages" {
       FN31 IO91 20m 2027-03-01T00:30:00Z 2027-03-01T00:30:00Z 0 1 -12
 
       """
+  })
+}
+
+test "a cursor that's unknown, or is from another list, gives the first page" {
+  with_server(() => {
+    for minute in 30..60 by 3 { expect hear("00:{minute}:00") == "OK\n" }
+    expect send("REPORT IO92 ALPHA 20m 2027-03-01T08:00:00Z -12") == "OK\n"
+    expect send("REPORT IO92 ALPHA 20m 2027-03-01T09:00:00Z -12") == "OK\n"
+    some(other) = ask("PAST FN31 IO91 20m")
+        .lines()
+        .last()
+        ?.strip_prefix("MORE ")
+        .map(it => Text(it))
+      else panic("there's a second page")
+    for query in ["PAST", "PAST FN31 IO92 20m", "CURRENT", "CURRENT FN31 IO92 20m"] {
+      first = ask(query)
+      expect first.contains("FN31 IO92 20m")
+      for cursor in [other, "x", "é", "A".repeat(1_100)] {
+        expect ask("{query} AFTER {cursor}") == first
+      }
+    }
   })
 }
 
@@ -207,6 +228,20 @@ test "whatever fails, an accepted report is in exactly one opening" {
     start([])
     expect ask("PAST")
       == "OK 1\nFN31 IO91 20m 2027-03-01T08:50:00Z 2027-03-01T08:54:00Z 240 3 -12\n"
+  })
+}
+
+test "whatever fails, a report that was called a duplicate is on the disk" {
+  with_server(() => {
+    replies = simulate(() => tasks.map_index(2, i => hear("08:50:00", "relay-{i}")))
+    expect replies.count(it => it == "OK\n") <= 1
+
+    power_loss()
+    start([])
+    again = hear("08:50:00")
+    is_known = replies.has("OK\n") or replies.has("DUPLICATE\n")
+    expect again == "DUPLICATE\n" or (again == "OK\n" and not is_known)
+    expect ask("PAST") == "OK 1\nFN31 IO91 20m 2027-03-01T08:50:00Z 2027-03-01T08:50:00Z 0 1 -12\n"
   })
 }
 
