@@ -70,24 +70,18 @@ pub proof fn adding_keeps_the_sum(
   claim sums_up(after, earlier + [heard])
 
   all = earlier + [heard]
-  prove before.is_valid() by { unfold sums_up(before, earlier) }
-  prove every it in earlier { is_in_an_opening(before, it) } by { unfold sums_up(before, earlier) }
-  prove every it in earlier { it.is_inside(id, opening) == is_in_a_part(it, parts) }
+  prove every it in earlier { is_in_an_opening(before, it) }
   prove every it in all { is_in_an_opening(after, it) }
-  prove every (at, it) in parts { is_summary(at, it, earlier) } by {
-    unfold sums_up(before, earlier)
-  }
 
+  // The new opening has just the earlier receptions of its parts, as no two openings overlap.
+  prove every it in earlier { it.is_inside(id, opening) == is_in_a_part(it, parts) }
   counts_add_up(before, earlier, parts)
   joined_is_summary(earlier, heard, id, opening, parts)
   prove every other: Id {
     if other != id and after.rows.row(other) is some(row) { is_summary(other, row, all) }
   } by {
-    unfold sums_up(before, earlier)
     if after.rows.row(other) is some(row) { others_are_unmoved(other, row, earlier, heard) }
   }
-
-  unfold sums_up(after, all)
 }
 
 proof fn others_are_unmoved(id: Id, opening: Opening, earlier: [Reception], heard: Reception) {
@@ -109,12 +103,9 @@ proof fn joined_is_summary(
   claim is_summary(id, opening, earlier + [heard])
 
   all = earlier + [heard]
-  prove has_real_times(id, opening, all)
   prove has_best_signal(id, opening, all)
   prove every second in id.1..=opening.open_until { is_heard_at(id, opening, all, second) }
   prove lasts_while_heard(id, opening, all)
-  prove count_inside(id, opening, earlier) == earlier.count(it => is_in_a_part(it, parts))
-  prove opening.reports == count_inside(id, opening, all)
 }
 
 // No reception is in two of the parts, so their counts add up.
@@ -127,10 +118,4 @@ proof fn counts_add_up(openings: Openings, receptions: [Reception], parts: [Part
   rest = parts[..parts.size - 1]
   counts_add_up(openings, receptions, rest)
   prove every it in receptions { not (it.is_inside(id, opening) and is_in_a_part(it, rest)) }
-  prove every it in receptions {
-    is_in_a_part(it, parts) == (it.is_inside(id, opening) or is_in_a_part(it, rest))
-  }
-
-  prove receptions.count(it => is_in_a_part(it, parts))
-    == count_inside(id, opening, receptions) + receptions.count(it => is_in_a_part(it, rest))
 }
