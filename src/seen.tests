@@ -28,6 +28,14 @@ test "the hash depends on the key, and the first key stays" {
   expect seen.bucket_key(heard) == seen_with_key(1).bucket_key(heard)
 }
 
+// Saved reports are found by this, so after a change to it their duplicates would be accepted. The
+// number is from another SipHash-2-4, of "IO91 A 20m 1000 -12".
+test "the hash is SipHash of the whole report, by the whole key" {
+  var seen = Seen()
+  seen.offer_hash_key([0, 1, 2, 3, 4, 5, 6, 7, 8, 9, 10, 11, 12, 13, 14, 15])
+  expect seen.bucket_key(heard) == (1_000, 0xbc00_9ac2_e118_ddd7)
+}
+
 test "a report whose hash collides with another's isn't dropped" {
   var seen = seen_with_key(1)
   other = Report { ..heard, signal: 3 }
