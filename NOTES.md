@@ -4,7 +4,7 @@
 - **Do the two silent cycles count toward how long an opening lasted?** Here they don't. It lasted from its first reception to its last, so a single reception lasted 0 seconds.
 - **Is silence measured by the time in a report, or by when the report arrives?** Here it's the time in the report, so relays and delays don't change the history. A late report can therefore lengthen an opening that had ended, or join two, by showing that the path wasn't silent after all.
 - **How late may a report be?** The spec sets no limit, but spotting duplicates forever would mean keeping every report. Here reports are remembered for a week, and an older one is refused. Openings are kept for good.
-- **May anyone report?** The spec names no sign-in, so anyone who can reach the port is believed. The quota goes by the sender's address, which UDP lets anyone forge.
+- **May anyone report?** The spec names no sign-in, so anyone who can reach the port is believed. The quota goes by the sender's address, which UDP lets anyone forge, so a forger can use up another sender's.
 
 ## Rules that must always hold
 1. A duplicate report never lengthens or restarts an opening.
@@ -13,6 +13,9 @@
 4. Every accepted report falls inside exactly one opening, even after a crash.
 5. A new report is never dropped as a duplicate of a different one, whatever a hostile sender crafts.
 6. Nobody can use the collector to flood someone else: a reply is never longer than its request.
+7. An opening's first and last heard, its count and its best signal are those of the accepted reports inside it.
+8. A report isn't forgotten until it's over a week old.
+9. The hash key is random, never changes, and can't be learned by a sender or by another user of the machine.
 
 ## Other rules
 - A duplicate has the same listener's square, beacon, band, second and signal, whoever sends it. A report that differs only in its signal is a new one, though it lengthens nothing.
@@ -26,4 +29,5 @@
 - Past openings that began in the same second are listed in reverse order of path and band.
 - If the clock is set back, an opening that was closed stays past, and a report is still refused as `old` if it's no later than one that was forgotten.
 - An unknown cursor gives the first page. An opening that's revised between two pages may be on both or neither.
-- All the addresses in an IPv6 /48 share one quota.
+- Each IPv4 address has a quota of its own, and all the addresses in an IPv6 /48 share one. Once 100,000 senders are being counted, further ones share counts.
+- A request that can't be read is refused without counting toward the quota.

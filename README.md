@@ -33,11 +33,22 @@ If there are over eight, it ends with `MORE cursor`. Repeat the query with `AFTE
 A refusal is `ERR` and one word. `syntax`, `square`, `beacon`, `band`, `time` and `signal` name what's wrong with the request. `future` is a report that's over a minute ahead, `old` is one that's over a week old, and `pad` is a query that's too short. After `busy` (over the quota) or `down` (the disk failed), try again later.
 
 ## What's proved
-The proofs trust the library that stores the data.
-- A report is dropped as a duplicate only if that very report is already stored, so a hash collision loses nothing. A new one from the last week is accepted, if it's later than all that have been forgotten. A duplicate changes no opening, and a report that was accepted is never accepted again, even once it's forgotten.
-- Openings on one path and band never overlap.
-- An accepted report is inside exactly one opening on its path and band, and stays so. That opening is due to end no sooner than two of the beacon's cycles after the report, and a report never makes an opening span a longer silence.
+The proofs trust the library that stores the data. Those about saved data hold for every change that the server makes, starting from an empty folder.
+- **Duplicates.** A report is dropped as a duplicate only if that very report is already stored, so a hash collision loses nothing. A report that was accepted is never accepted again, even once it's forgotten. No opening is made, lengthened or reopened unless the same change stores a new report that's inside it.
+- **Openings.** Those on one path and band never overlap. An accepted report is inside exactly one opening on its own path and band, and stays so. An opening is due to end just when each of its reports has been followed by two cycles of its beacon, and it never spans a longer silence.
+- **Figures.** A saved opening's first and last heard are the times of the earliest and latest accepted reports in it. Its count is how many it has, and its best signal is the best of theirs. Writing those in a reply, with how long it lasted, is only tested.
+- **Accepting.** A report is recorded with the listed beacon that it names, and `OK` or `DUPLICATE` is the answer only once the store has confirmed the change. Unless the store fails, a new report of a listed beacon and band is accepted if it's from the last week or the coming minute, and later than all that were forgotten. That last condition can only matter if the clock is set back, as reports aren't forgotten early (see below). The proof begins after the request has been read and the quota has let it in.
+- **Queries.** An opening that a query finds is a saved one. It's current only from its first report until it's due to end, and past only if it's overdue or closed. That a list has all of them, in order and for just the path that was asked for, is only tested.
+- **The hash key.** It's the 16 bytes that the system's random source gave, and it never changes. Whether a report is accepted, dropped or refused doesn't depend on it. That it stays out of the log and of the rest of a reply is only tested, and how long a reply takes isn't covered.
+- **The quota.** Checking a request spends one from the allowance that's named after its sender's address. That every request is checked, that addresses get different names, and the counting itself are only tested.
 
-## What's checked as it runs, or only tested
-- That an opening isn't closed before it's due is checked each time that one closes. That a reply is no longer than its request is checked on every reply.
-- Only tested: reading requests, looking up a report's beacon, keeping different paths and bands apart, the lists and figures in replies, closing and forgetting on time, the log, the quota, and surviving crashes and a failing disk. The tests compare the replies with a model of the spec, and simulate faults.
+## What's checked as it runs
+For each of these, it's proved that no code gets round the check.
+- An opening isn't closed before it's due. That's checked each time that one closes.
+- A report isn't forgotten until it's over a week old. That's checked each time that some are forgotten.
+- A reply is no longer than its request. That's checked on every reply. A datagram gets one reply at most, to its sender, and the server sends no other datagrams.
+
+## What's only tested
+Besides the parts that are named above: reading requests and the file of beacons, which hash is used, paging, closing and forgetting without delay, the log, keeping the data from other users, and surviving crashes and a failing disk.
+
+The tests compare every page of the replies with a model of the spec, while reports come in any order and are forgotten, and the clock is set back. They also simulate faults, and run the built server through a kill. The two simulations that check the openings at every step try only a sample of their faults, unless you give them longer with `stet test --for`.
