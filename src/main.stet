@@ -36,7 +36,7 @@ claim never uses openings.Openings.add except [talk.record]
 claim never uses seen.Seen.offer_hash_key except [choose_hash_key]
 
 fn choose_hash_key() {
-  claim before state.State.offer_hash_key(_, offered) {
+  claim before seen.Seen.offer_hash_key(_, offered) {
     any Random.bytes(_) returned drawn { drawn == offered[..] }
   }
 

@@ -41,6 +41,8 @@ pub spec fn Seen.keeps_key_of(self, earlier: Seen) -> Bool {
 
 // Call this before adding a report. The first key stays, because saved reports are found by it.
 pub fn Seen.offer_hash_key(edit self, key: HashKey) {
+  claim if old @hash_key is none { @hash_key == key }
+
   if @hash_key is none { @hash_key = key }
 }
 
