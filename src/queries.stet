@@ -24,6 +24,17 @@ fn tense_of(id: Id, opening: Opening, now: Moment) -> Tense? {
 
 // Returns the reply to a query.
 pub fn answer(openings: Openings, query: Query, now: Moment) -> Text {
+  // However many openings there are, it reads just a few. The two other exceptions are the
+  // library's own halves of `Iter.next`, which the second claim rules out.
+  claim never uses store.DiskReads except [
+    read_first,
+    store.OnDisk.next_by_index,
+    store.OnDisk.next_by_key,
+  ]
+  claim never uses store.Iter.next except [read_first]
+  claim read_first.calls.size <= 2
+  claim before read_first(_, count) { count <= 101 }
+
   page = find(openings, query, now)
   var reply = "OK {page.items.size}\n"
   for (id, opening) in page.items { reply.add(line(id, opening)) }
@@ -57,6 +68,15 @@ fn page_of<O: store.Order<Id, Opening, store.OnDisk>>(
   walk.page(query.cursor, page_size, (id, opening) => {
     if tense_of(id, opening, now) == query.tense { some((id, opening)) } else { none }
   })
+}
+
+fn read_first<O: store.Order<Id, Opening, store.OnDisk>>(
+  take walk: store.Iter<Id, Opening, store.OnDisk, O>,
+  count: Size,
+) -> List<(Id, Opening)> {
+  claim result.size <= count
+
+  walk.limit(count).to_list()
 }
 
 fn line(id: Id, opening: Opening) -> Text {
