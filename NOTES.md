@@ -16,6 +16,7 @@
 7. An opening's first and last heard, its count and its best signal are those of the accepted reports inside it.
 8. A report isn't forgotten until it's over a week old.
 9. The hash key is random, never changes, and can't be learned by a sender or by another user of the machine.
+10. A query reads only a few openings, however many are saved, so that it can't keep reports waiting.
 
 ## Other rules
 - A duplicate has the same listener's square, beacon, band, second and signal, whoever sends it. A report that differs only in its signal is a new one, though it lengthens nothing.
@@ -28,6 +29,7 @@
 - A datagram that's over 1,200 bytes, isn't a request, or is shorter than its refusal gets no reply.
 - Past openings that began in the same second are listed in reverse order of path and band.
 - If the clock is set back, an opening that was closed stays past, and a report is still refused as `old` if it's no later than one that was forgotten.
+- A page ends early once it has looked through 100 openings. It passes over those that haven't begun or are waiting to be closed, and `PAST` passes over current ones while any are waiting.
 - An unknown cursor gives the first page. An opening that's revised between two pages may be on both or neither.
 - Each IPv4 address has a quota of its own, and all the addresses in an IPv6 /48 share one. Once 100,000 senders are being counted, further ones share counts.
 - A request that can't be read is refused without counting toward the quota.

@@ -28,7 +28,7 @@ A request is one datagram of words, up to 1,200 bytes. If no reply comes, it's s
     OK 1
     FN31 IO91 20m 2027-03-01T08:59:00Z 2027-03-01T09:00:00Z 60 2 -7
 
-If there are over eight, it ends with `MORE cursor`. Repeat the query with `AFTER cursor` for the next page.
+A page has up to eight openings. If there may be more, it ends with `MORE cursor`, and you repeat the query with `AFTER cursor` for the next page. **Go on until there's no `MORE`,** because a page can be short, or even empty, when the server has had to look through many openings that aren't in the list.
 
 A refusal is `ERR` and one word. `syntax`, `square`, `beacon`, `band`, `time` and `signal` name what's wrong with the request. `future` is a report that's over a minute ahead, `old` is one that's over a week old, and `pad` is a query that's too short. After `busy` (over the quota) or `down` (the disk failed), try again later.
 
@@ -38,7 +38,7 @@ The proofs trust the library that stores the data. Those about saved data hold f
 - **Openings.** Those on one path and band never overlap. An accepted report is inside exactly one opening on its own path and band, and stays so. An opening is due to end just when each of its reports has been followed by two cycles of its beacon, and it never spans a longer silence.
 - **Figures.** A saved opening's first and last heard are the times of the earliest and latest accepted reports in it. Its count is how many it has, and its best signal is the best of theirs. Writing those in a reply, with how long it lasted, is only tested.
 - **Accepting.** A report is recorded with the listed beacon that it names, and `OK` or `DUPLICATE` is the answer only once the store has confirmed the change. Unless the store fails, a new report of a listed beacon and band is accepted if it's from the last week or the coming minute, and later than all that were forgotten. That last condition can only matter if the clock is set back, as reports aren't forgotten early (see below). The proof begins after the request has been read and the quota has let it in, and ends when the answer is chosen.
-- **Queries.** An opening that a query finds is a saved one. It's current only from its first report until it's due to end, and past only if it's overdue or closed. That a list has all of them, in order and for just the path that was asked for, is only tested.
+- **Queries.** An opening that a query finds is a saved one. It's current only from its first report until it's due to end, and past only if it's overdue or closed. That a list has all of them, in order and for just the path that was asked for, is only tested. A query reads 202 openings at most, however many are saved.
 - **The hash key.** It's the 16 bytes that the system's random source gave, and it never changes. Whether a report is accepted, dropped or refused doesn't depend on it. That it stays out of the log and of the rest of a reply is only tested, and how long a reply takes isn't covered.
 - **The quota.** Checking a request spends one from the allowance that's named after its sender's address. That every request is checked, that addresses get different names, and the counting itself are only tested.
 

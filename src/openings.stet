@@ -43,18 +43,23 @@ pub spec fn Reception.is_inside(self, id: Id, opening: Opening) -> Bool {
 // The last second of the two cycles that follow it.
 pub spec fn Reception.open_until(self) -> Int { @report.time + 2 * @beacon.cycle_seconds }
 
+// The first three have the whole id in their keys, so that a page can begin after any opening.
 pub data OpeningIndexes {
-  first_heard: store.Index<Second>,
-  unclosed: store.Index<Channel>,
+  first_heard: store.Index<(Second, Channel)>,
+  closed: store.Index<(Second, Channel)>,  // the closed openings, in that same order
+  unclosed: store.Index<Id>,
   ends: store.Due,
 }
 
 pub OpeningIndexes is store.Indexes<Id, Opening> {
   fn add_keys(edit self, id: Id, opening: Opening) {
-    @first_heard.add(id.1)
-    if opening.is_closed { return }
-    @unclosed.add(id.0)
-    @ends.add(Moment.from_seconds(opening.open_until + 1))
+    @first_heard.add((id.1, id.0))
+    if opening.is_closed {
+      @closed.add((id.1, id.0))
+    } else {
+      @unclosed.add(id)
+      @ends.add(Moment.from_seconds(opening.open_until + 1))
+    }
   }
 }
 

@@ -2,6 +2,7 @@
 import time
 import server/store { Page }
 import ./openings { Channel, Id, Opening, Openings }
+import ./report { Second }
 
 pub type Tense = current | past
 
@@ -10,6 +11,12 @@ pub data Query { tense: Tense, channel: Channel?, cursor: Text = "" }
 
 // This many of the longest lines fit in a datagram, along with a cursor.
 const page_size = 8
+
+// How many openings one page may look through. Anyone can make a great many that a list leaves
+// out, and while a query reads those, reports wait and are lost.
+const max_reach = 100
+
+pub type Reach = Int where 1 <= it <= max_reach
 
 // Returns none for an opening that hasn't begun, as when a listener's clock is a little ahead.
 // This goes by the clock, so the answer is right even if closing runs late.
@@ -22,8 +29,8 @@ fn tense_of(id: Id, opening: Opening, now: Moment) -> Tense? {
   if now.seconds() >= id.1 { :current } else { none }
 }
 
-// Returns the reply to a query.
-pub fn answer(openings: Openings, query: Query, now: Moment) -> Text {
+// Returns the reply to a query. Only tests pass a `reach`.
+pub fn answer(openings: Openings, query: Query, now: Moment, reach: Reach = max_reach) -> Text {
   // However many openings there are, it reads just a few. The two other exceptions are the
   // library's own halves of `Iter.next`, which the second claim rules out.
   claim never uses store.DiskReads except [
@@ -35,15 +42,20 @@ pub fn answer(openings: Openings, query: Query, now: Moment) -> Text {
   claim read_first.calls.size <= 2
   claim before read_first(_, count) { count <= 101 }
 
-  page = find(openings, query, now)
+  page = find(openings, query, now, reach)
   var reply = "OK {page.items.size}\n"
   for (id, opening) in page.items { reply.add(line(id, opening)) }
   if page.next is some(cursor) { reply.add("MORE {cursor}\n") }
   reply
 }
 
-// Current openings are in order of channel, and past ones have the latest to begin first.
-fn find(openings: Openings, query: Query, now: Moment) -> Page<(Id, Opening)> {
+// A page ends when it's full, or when it has looked through `reach` openings.
+fn find(
+  openings: Openings,
+  query: Query,
+  now: Moment,
+  reach: Reach = max_reach,
+) -> Page<(Id, Opening)> {
   claim every (id, opening) in result.items {
     openings.rows.row(id) == opening and match query.tense {
       :current => id.1 <= now.seconds() <= opening.open_until
@@ -51,23 +63,49 @@ fn find(openings: Openings, query: Query, now: Moment) -> Page<(Id, Opening)> {
     }
   }
 
-  rows = openings.rows
-  match (query.tense, query.channel) {
-    (:current, none) => page_of(rows.all_by(it => it.unclosed), query, now)
-    (:current, some(channel)) => page_of(rows.all_with_key(it => it.unclosed, channel), query, now)
-    (:past, none) => page_of(rows.all_by(it => it.first_heard).reversed(), query, now)
-    (:past, some(channel)) => page_of(rows.all().under(channel).reversed(), query, now)
+  // The extra one shows whether there are more.
+  rows = candidates(openings, query, now, reach + 1)
+  var items = List<(Id, Opening)>()
+  for at, (id, opening) in rows {
+    invariant every item in items {
+      rows.has(item) and tense_of(item.0, item.1, now) == query.tense
+    }
+
+    is_listed = tense_of(id, opening, now) == query.tense
+    if at == reach or (is_listed and items.size == page_size) {
+      return Page { items, next: query.cursor_after(rows[at - 1].0) }
+    }
+
+    if is_listed { items.push((id, opening)) }
   }
+
+  Page { items }
 }
 
-fn page_of<O: store.Order<Id, Opening, store.OnDisk>>(
-  take walk: store.Iter<Id, Opening, store.OnDisk, O>,
-  query: Query,
-  now: Moment,
-) -> Page<(Id, Opening)> {
-  walk.page(query.cursor, page_size, (id, opening) => {
-    if tense_of(id, opening, now) == query.tense { some((id, opening)) } else { none }
-  })
+// Returns the next openings after the cursor that might be in the list. Current openings are in
+// order of channel, and past ones have the latest to begin first.
+fn candidates(openings: Openings, query: Query, now: Moment, count: Size) -> List<(Id, Opening)> {
+  claim every (id, opening) in result { openings.rows.row(id) == opening }
+
+  rows = openings.rows
+  last = query.last_id()
+  match (query.tense, query.channel) {
+    (:current, none) => read_first(rows.all_by(it => it.unclosed).after(last), count)
+    (:current, some(channel)) =>
+      read_first(rows.all_by(it => it.unclosed).under(channel).after(last), count)
+    (:past, none) => {
+      // Usually every past opening has been closed, so there's no need to look at current ones.
+      is_closing_late = not read_first(rows.all_by(it => it.ends.index).through(now), 1).is_empty()
+      walk = if is_closing_late {
+        rows.all_by(it => it.first_heard)
+      } else {
+        rows.all_by(it => it.closed)
+      }
+
+      read_first(walk.before(last.map(id => (id.1, id.0))).reversed(), count)
+    }
+    (:past, some(channel)) => read_first(rows.all().under(channel).before(last).reversed(), count)
+  }
 }
 
 fn read_first<O: store.Order<Id, Opening, store.OnDisk>>(
@@ -77,6 +115,19 @@ fn read_first<O: store.Order<Id, Opening, store.OnDisk>>(
   claim result.size <= count
 
   walk.limit(count).to_list()
+}
+
+// A cursor names its list, and the last opening that the page looked at.
+fn Query.cursor_after(self, id: Id) -> Text {
+  scope = if @channel is none { "all" } else { "one" }
+  "{@tense.name}/{scope}/{id.0.replace(" ", "/")}/{id.1}"
+}
+
+// Returns the id in the cursor, or none if it isn't a cursor of this list.
+fn Query.last_id(self) -> Id? {
+  [_, _, from, to, band, first_heard] = @cursor.split('/').list() else return none
+  id: Id = (@channel else "{from} {to} {band}", try Second.of(try first_heard.to_int()))
+  if @cursor_after(id) == @cursor { id } else { none }
 }
 
 fn line(id: Id, opening: Opening) -> Text {

@@ -37,6 +37,70 @@ test "past openings come latest first, for every channel or for one" {
   expect starts(openings, :current, channel, 4_000) == []
 }
 
+// Each of 250 listeners hears the beacon at this time.
+fn crowd(time: Second) -> List<(Square, Second)> {
+  List.filled_by(250, i => (Square("A{Char(u8(65 + i / 100))}{(i % 100).zero_pad(2)}"), time))
+}
+
+// Follows the cursors, and returns how many openings each page has.
+fn page_sizes(openings: Openings, tense: Tense, now: Int) -> List<Int> {
+  var query = Query { tense, channel: none }, sizes = List<Int>()
+  loop {
+    page = find(openings, query, Moment.from_seconds(now))
+    sizes.push(page.items.size)
+    query.cursor = page.next else return sizes
+  }
+}
+
+test "a page looks through a hundred openings at most, and the next goes on from there" {
+  // The crowd comes first in both lists. It hasn't begun at 1,000, and is overdue at 1,200.
+  openings = openings_of(crowd(1_030) + [("IO91", 800), ("IO91", 1_000), ("IO91", 1_100)])
+  expect page_sizes(openings, :current, each(1_000, 1_200)) == [0, 0, 1]
+  expect page_sizes(openings, :past, 1_100) == [0, 0, 1]
+}
+
+test "once the past openings are closed, current ones don't shorten a page of them" {
+  var openings = openings_of(crowd(1_030) + [("IO91", 800)])
+  _ = openings.close(("FN31 IO91 20m", 800), Moment.from_seconds(1_100))
+  expect page_sizes(openings, :past, 1_100) == [1]
+}
+
+test "a cursor still works after closing has caught up, or fallen behind" {
+  var openings = openings_of(List.filled_by(10, i => (Square("IO9{i}"), Second(800))))
+  now = Moment.from_seconds(1_100)
+  var query = Query { tense: :past, channel: none }
+  query.cursor = find(openings, query, now).next else panic("there's a second page")
+  for id in openings.rows.all().keys() { _ = openings.close(id, now) }
+  if each(false, true) {
+    _ = openings.add(
+      Report { listener: "RR99", beacon: "ALPHA", band: "20m", time: 900, signal: 0 },
+      alpha,
+    )
+  }
+
+  expect find(openings, query, now).items.map(((id, _)) => id.0)
+    == ["FN31 IO91 20m", "FN31 IO90 20m"]
+}
+
+test "a cursor that's been tampered with gives the first page" {
+  openings = openings_of([("IO91", 1_000), ("IO91", 2_000)])
+  query = Query { tense: :past, channel: "FN31 IO91 20m", cursor: "past/one/FN31/IO91/20m/2000" }
+  now = Moment.from_seconds(3_000)
+  expect find(openings, query, now).items.size == 1
+
+  (part, other) = each(
+    ("past", "current"),
+    ("one", "all"),
+    ("IO91", "IO92"),
+    ("2000", "-1"),
+    ("2000", "9".repeat(18)),
+    ("2000", "2000/"),
+    ("/2000", ""),
+  )
+  tampered = Query { ..query, cursor: query.cursor.replace(part, other) }
+  expect find(openings, tampered, now).items.size == 2
+}
+
 test "a page of the longest lines fits in a datagram" {
   beacon = Beacon { ..alpha, band: "1234567890.12345" }
   start = 253_402_000_000

@@ -1,6 +1,6 @@
 // A model of the spec, which keeps every report and works the openings out afresh.
 import time
-import ./queries { Query, Tense }
+import ./queries { Query, Reach, Tense }
 import ./report { Decibels, Square }
 
 // The first two share a path and a band.
@@ -98,20 +98,44 @@ fn State.expect_pages(self, take query: Query, now: Int, runs: [Run]) {
   }
 }
 
+// With a small reach, a page may end early. Each one still gets further, and all the pages together
+// have just these openings.
+fn State.expect_short_pages(self, take query: Query, now: Int, reach: Reach, runs: [Run]) {
+  var found = List<Text>()
+  for _ in 0..=@openings.rows.size() {
+    reply = queries.answer(@openings, query, Moment.from_seconds(now), reach)
+    (page, cursor) = reply.cut_text("MORE ")
+    lines = page.lines()
+    expect lines[0] == "OK {lines.size - 1}" and lines.size - 1 <= 8
+    for line in lines[1..] { found.push(line) }
+    query.cursor = cursor?.trim_suffix("\n") else {
+      expect found == runs.map(run => model_line(run))
+      return
+    }
+  }
+
+  panic("there are more pages than openings")
+}
+
 // One has no openings, and "20" begins as "20m" does.
 const asked_channels: List<Text> = [
   "FN31 FN32 20m", "FN31 IO91 20m", "FN31 IO91 40m", "JO62 IO91 20m", "FN31 IO91 20",
 ]
 
-fn State.expect_answers(self, model: Model) {
+fn State.expect_answers(self, model: Model, reach: Reach) {
   for tense in Tense.all {
     runs = model.listed(tense)
-    @expect_pages(Query { tense, channel: none }, model.now, runs)
+    @expect_list(Query { tense, channel: none }, model.now, reach, runs)
     for channel in asked_channels {
       on_channel = runs.filter(run => run[0].channel() == channel)
-      @expect_pages(Query { tense, channel }, model.now, on_channel)
+      @expect_list(Query { tense, channel }, model.now, reach, on_channel)
     }
   }
+}
+
+fn State.expect_list(self, query: Query, now: Int, reach: Reach, runs: [Run]) {
+  if @openings.rows.size() <= 100 { @expect_pages(query, now, runs) }
+  @expect_short_pages(query, now, reach, runs)
 }
 
 fn State.expect_verdict(edit self, edit model: Model, reception: Reception) {
@@ -135,6 +159,7 @@ fn State.forget_due(edit self, now: Moment) {
 // These are small, so that reports often tie, repeat and just touch.
 type BeaconIndex = Int where 0 <= it <= 3
 type Offset = Int where 0 <= it <= 30
+type SmallReach = Int where 1 <= it <= 12
 
 // In the first era some reports are from the future, and in the last some are too old.
 table Era | start: Int {
@@ -172,7 +197,7 @@ fn receptions_in(step: Step, model: Model) -> List<Reception> {
   }
 }
 
-fn compare_with_model(key: HashKey, steps: [Step]) {
+fn compare_with_model(key: HashKey, reach: SmallReach, steps: [Step]) {
   var state = new_state_with(key), model = Model {}
   for step in steps {
     for reception in receptions_in(step, model) { state.expect_verdict(edit model, reception) }
@@ -190,19 +215,20 @@ fn compare_with_model(key: HashKey, steps: [Step]) {
       else => {}
     }
 
-    state.expect_answers(model)
+    state.expect_answers(model, reach)
   }
 }
 
 test "every reply agrees with the model, in any order, with any key and however late timers are" (
   key: HashKey,
+  reach: SmallReach,
   steps: List<Step>,
 ) {
-  compare_with_model(key, steps)
+  compare_with_model(key, reach, steps)
 }
 
 test "replies agree with the model at each second in which some reports are forgotten" {
-  compare_with_model([7; 16], [
+  compare_with_model([7; 16], 3, [
     :flicker,
     :crowd(10),
     :set_clock(:late, each(0..=30)),
