@@ -30,6 +30,14 @@ pub fn serve(socket: net.Socket, settings: Settings) {
 }
 
 fn next_datagram(socket: net.Socket) -> tasks.Next<Datagram> {
+  // A reply is measured against these bytes, and sent to this sender.
+  claim before Udp.receive(_, into, _) { into.is_empty() }
+  claim if result is :ok(datagram) {
+    any Udp.receive(_, received, _) returned :ok(_, from) {
+      datagram.bytes == received and datagram.sender == from
+    }
+  }
+
   var bytes = List<u8>()
   match Udp.receive(socket, edit bytes, protocol.max_datagram_size) {
     :ok(_, sender) => :ok(Datagram { sender, bytes })
@@ -95,9 +103,13 @@ fn record(network: Beacons, report: Report) -> Text {
 
   claim if succeeds { saved_state.Database.change returned _ }
 
+  // Nothing else refuses it.
+  claim if saved_state.Database.change returned _ { succeeds }
+
   beacon = beacons.sender_of(network, report)
   outcome = database.change(rules.no_caller(), (state, tx) => {
     claim before State.record(_, _, _, now) { now == old tx.now }
+    claim if fails { State.record failed _ }
 
     recorded = state.record(report, beacon, tx.now)
     if recorded is :accepted(change) { events.log_change(edit tx, change) }
@@ -114,6 +126,9 @@ fn record(network: Beacons, report: Report) -> Text {
 }
 
 fn answer(query: Query) -> Text {
+  // It's this query that's answered, and by the clock.
+  claim before queries.answer(_, asked, at, _) { asked == query and Clock.now returned at }
+
   now = Clock.now()
   store.read_state(database.state(), state => queries.answer(state.openings, query, now))
 }
