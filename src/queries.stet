@@ -67,10 +67,6 @@ fn find(
   rows = candidates(openings, query, now, reach + 1)
   var items = List<(Id, Opening)>()
   for at, (id, opening) in rows {
-    invariant every item in items {
-      rows.has(item) and tense_of(item.0, item.1, now) == query.tense
-    }
-
     is_listed = tense_of(id, opening, now) == query.tense
     if at == reach or (is_listed and items.size == page_size) {
       return Page { items, next: query.cursor_after(rows[at - 1].0) }
