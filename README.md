@@ -38,7 +38,7 @@ The proofs trust the library that stores the data. Those about saved data hold f
 - **Openings.** Those on one path and band never overlap. An accepted report is inside exactly one opening on its own path and band, and stays so. An opening is due to end just when each of its reports has been followed by two cycles of its beacon, and it never spans a longer silence.
 - **Figures.** A saved opening's first and last heard are the times of the earliest and latest accepted reports in it. Its count is how many it has, and its best signal is the best of theirs. Writing those in a reply, with how long it lasted, is only tested.
 - **Accepting.** A report is recorded with the listed beacon that it names, and `OK` or `DUPLICATE` is the answer only once the store has confirmed the change. Unless the store fails, a new report of a listed beacon and band is accepted if it's from the last week or the coming minute, and later than all that were forgotten. That last condition can only matter if the clock is set back, as reports aren't forgotten early (see below). The proof begins after the request has been read and the quota has let it in, and ends when the answer is chosen.
-- **Queries.** An opening that a query finds is a saved one. It's current only from its first report until it's due to end, and past only if it's overdue or closed. That a list has all of them, in order and for just the path that was asked for, is only tested. A query reads 202 openings at most, however many are saved.
+- **Queries.** An opening that a query finds is a saved one. It's current only from its first report until it's due to end, and past only if it's overdue or closed. Looking up a page reads 202 openings at most, however many are saved. That a list has all of them, in order and for just the path that was asked for, is only tested, and so is how long a query takes.
 - **The hash key.** It's the 16 bytes that the system's random source gave, and it never changes. Whether a report is accepted, dropped or refused doesn't depend on it. That it stays out of the log and of the rest of a reply is only tested, and how long a reply takes isn't covered.
 - **The quota.** Checking a request spends one from the allowance that's named after its sender's address. That every request is checked, that addresses get different names, and the counting itself are only tested.
 
@@ -51,4 +51,4 @@ For each of these, it's proved that no code gets round the check.
 ## What's only tested
 Besides the parts that are named above: reading requests and the file of beacons, which hash is used, paging, closing and forgetting without delay, the log, keeping the data from other users, and surviving crashes and a failing disk.
 
-The tests compare every page of the replies with a model of the spec, while reports come in any order and are forgotten, and the clock is set back. They also simulate faults, and run the built server through a kill. The two simulations that check the openings at every step try only a sample of their faults, unless you give them longer with `stet test --for`.
+The tests compare every page of the replies with a model of the spec, while reports come in any order and are forgotten, and the clock is set back. They also simulate faults, and run the built server through a kill and with an opening for every square. The two simulations that check the openings at every step try only a sample of their faults, unless you give them longer with `stet test --for`.
