@@ -1,13 +1,7 @@
 # Notes
 
 ## Open questions
-- **Do the two silent cycles count toward how long an opening lasted?** Here they don't. It lasted from its first reception to its last, so a single reception lasted 0 seconds.
-- **Is silence measured by the time in a report, or by when the report arrives?** Here it's the time in the report, so relays and delays don't change the history. A late report can therefore lengthen an opening that had ended, or join two, by showing that the path wasn't silent after all. But a listener whose clock is over two cycles slow gets `OK`, and never makes an opening current.
-- **How late may a report be?** The spec sets no limit, but spotting duplicates forever would mean keeping every report. Here reports are remembered for a week, and an older one is refused. Openings are kept for good.
-- **Are two listeners in one square told apart?** The spec's report names only the square, so here they aren't. If IO91aa and IO91xx give the same beacon, second and signal, the later report is dropped as a duplicate. Only the count of reports is affected.
-- **May anyone report?** The spec names no sign-in, so anyone who can reach the port is believed. A stranger can make up openings, join real ones from the last week or give one a signal of 999, and nothing undoes that. The quota goes by the sender's address, which UDP lets anyone forge, so a forger can use up another sender's, or crowd out new senders by using over 100,000 addresses. A key for each listener would stop those.
-- **Is 60,000 requests a minute the right quota?** It leaves room for a busy relay. But it lets one address add about 10 GB of openings and 23 GB of log a day, or keep the server's core busy with queries just after many openings have closed. `--per-minute` lowers it.
-- **May beacons in one square and on one band have very different cycles?** Here they may, and one report of the slow one joins all the quick one's openings that it spans. With cycles of a second and a year, that can hold up other reports for 4 seconds.
+None.
 
 ## Rules that must always hold
 1. A duplicate report never lengthens or restarts an opening.
@@ -19,9 +13,18 @@
 7. An opening's first and last heard, its count and its best signal are those of the accepted reports inside it.
 8. A report isn't forgotten until it's over a week old.
 9. The hash key is random, never changes, and can't be learned by a sender or by another user of the machine.
-10. A query reads only a few openings, however many are saved, so that it can't keep reports waiting.
+10. A query reads only a few openings, however many are saved and whatever its cursor, so that it can't keep reports waiting.
+11. While the openings don't change, a total is exactly that of the openings that the same `PAST` lists, however many requests it takes, and its hours add up to its seconds.
+12. A narrowed list has just the matching openings of the full list, in the same order.
 
 ## Other rules
+- An opening lasts from its first reception to its last. The two silent cycles don't count, so a single reception lasts 0 seconds.
+- Silence is measured by the time in a report, and not by when it arrives. So a late report can lengthen an opening that had ended, or join two. A listener whose clock is over two cycles slow gets `OK`, but never makes an opening current.
+- Reports are remembered for a week, and an older one is refused. Openings are kept for good.
+- Two listeners in one square aren't told apart. If IO91aa and IO91xx give the same beacon, second and signal, the later report is a duplicate.
+- Anyone who can reach the port is believed. There's no sign-in, and the quota goes by the sender's address, which can be forged.
+- The quota is 60,000 requests a minute, unless `--per-minute` changes it. That leaves room for a busy relay, though it lets one address fill the disk in time or keep the server's core busy.
+- Beacons in one square and on one band may have very different cycles. One report of the slow one joins all the quick one's openings that it spans, even if that holds up other reports for some seconds.
 - A duplicate has the same listener's square, beacon, band, second and signal, whoever sends it. A report that differs only in its signal is a new one, though it lengthens nothing.
 - In a request, upper and lower case are alike in squares, beacons and bands, and a six-character locator stands for its square. A fraction of a second is dropped, and a leap second counts as the second after it.
 - In the list of beacons, names and squares have to be in upper case, bands in lower case, and squares four characters long.
@@ -34,6 +37,9 @@
 - Past openings that began in the same second are listed in reverse order of path and band.
 - If the clock is set back, an opening that was closed stays past, and a report is still refused as `old` if it's no later than one that was forgotten.
 - A page ends early once it has looked through 100 openings. It passes over those that haven't begun or are waiting to be closed, and `PAST` passes over current ones while any are waiting.
-- An unknown cursor gives the first page. An opening that's revised between two pages may be on both or neither.
+- Once closing has caught up, openings of other paths, bands and times add no requests to a query, for any mix of stars and window. A total takes at most one request, plus one for each full hundred of matching openings, current ones included.
+- A cursor that's unknown, damaged or from a different query starts from the beginning. Two spellings of one query share their cursors. An opening that's revised between two pages may be on both or neither.
+- A window's times may be before 1970, though a report's may not. Their fractions of a second are dropped before they're compared.
+- A query whose words are in the wrong shape is `ERR syntax`, whatever else is wrong with it. Otherwise the refusal names the first part that's wrong.
 - Each IPv4 address has a quota of its own, and all the addresses in an IPv6 /48 share one. Once 100,000 senders are being counted, further ones share counts.
 - A request that can't be read is refused without counting toward the quota.
