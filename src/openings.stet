@@ -12,6 +12,9 @@ pub type Channel = Text
 
 pub fn channel_of(from: Square, to: Square, band: Band) -> Channel { "{from} {to} {band}" }
 
+// Returns the squares and the band that `channel_of` was given.
+pub fn parts_of(channel: Str) -> (Str, Str, Str) { (channel[..4], channel[5..9], channel[10..]) }
+
 pub proof fn channels_differ(a: (Square, Square, Band), b: (Square, Square, Band)) {
   claim (channel_of(a.0, a.1, a.2) == channel_of(b.0, b.1, b.2)) == (a == b)
 }
@@ -43,21 +46,28 @@ pub spec fn Reception.is_inside(self, id: Id, opening: Opening) -> Bool {
 // The last second of the two cycles that follow it.
 pub spec fn Reception.open_until(self) -> Int { @report.time + 2 * @beacon.cycle_seconds }
 
-// The first three have the whole id in their keys, so that a page can begin after any opening.
+// The first three begin with the key of a pattern that the opening matches, so that a query needn't
+// look at any other. They end with the whole id, so that a page can begin after any opening.
 pub data OpeningIndexes {
-  first_heard: store.Index<(Second, Channel)>,
-  closed: store.Index<(Second, Channel)>,  // the closed openings, in that same order
-  unclosed: store.Index<Id>,
+  first_heard: store.Index<(Text, Second, Channel)>,
+  closed: store.Index<(Text, Second, Channel)>,  // the closed openings, in that same order
+  unclosed: store.Index<(Text, Channel, Second)>,
   ends: store.Due,
 }
 
 pub OpeningIndexes is store.Indexes<Id, Opening> {
+  // Each key slows reports, so there's none for a pattern whose openings are side by side already.
+  // Those of one channel are so in the table, and those from one square are so in `unclosed`.
   fn add_keys(edit self, id: Id, opening: Opening) {
-    @first_heard.add((id.1, id.0))
-    if opening.is_closed {
-      @closed.add((id.1, id.0))
-    } else {
-      @unclosed.add(id)
+    (from, to, band) = parts_of(id.0)
+    from_anywhere: [Text; 4] = ["* * *", "* {to} *", "* * {band}", "* {to} {band}"]
+    for key in from_anywhere[..] + ["{from} * *", "{from} {to} *", "{from} * {band}"] {
+      @first_heard.add((key, id.1, id.0))
+      if opening.is_closed { @closed.add((key, id.1, id.0)) }
+    }
+
+    if not opening.is_closed {
+      for key in from_anywhere { @unclosed.add((key, id.0, id.1)) }
       @ends.add(Moment.from_seconds(opening.open_until + 1))
     }
   }

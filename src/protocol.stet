@@ -1,5 +1,5 @@
 // The text of requests. README.md describes it.
-import ./openings { Channel }
+import ./pattern { Pattern }
 import ./queries { Query, Tense }
 import ./refusal { Refusal }
 import ./report { Report }
@@ -33,22 +33,25 @@ fn parse_report(words: [Str]) -> Report fails Refusal {
 
 fn parse_query(tense: Tense, words: [Str]) -> Query fails Refusal {
   match words {
-    [] => Query { tense, channel: none }
-    ["AFTER", cursor] => Query { tense, channel: none, cursor }
-    [from, to, band] => Query { tense, channel: parse_channel(from, to, band) }
+    [] => Query { tense }
+    ["AFTER", cursor] => Query { tense, cursor }
+    [from, to, band] => Query { tense, pattern: parse_pattern(from, to, band) }
     [from, to, band, "AFTER", cursor] => Query {
       tense,
-      channel: parse_channel(from, to, band),
+      pattern: parse_pattern(from, to, band),
       cursor,
     }
     else => fail :syntax
   }
 }
 
-fn parse_channel(from: Str, to: Str, band: Str) -> Channel fails Refusal {
-  openings.channel_of(
-    report.parse_square(from) else fail :square,
-    report.parse_square(to) else fail :square,
-    report.parse_band(band) else fail :band,
-  )
+fn parse_pattern(from: Str, to: Str, band: Str) -> Pattern fails Refusal {
+  var pattern = Pattern {}
+  if from != "*" {
+    pattern.from = some(report.parse_square(from) else fail :square)
+  }
+
+  if to != "*" { pattern.to = some(report.parse_square(to) else fail :square) }
+  if band != "*" { pattern.band = some(report.parse_band(band) else fail :band) }
+  pattern
 }

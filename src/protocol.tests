@@ -27,13 +27,30 @@ test "a refusal names the part that's wrong" {
 }
 
 test "a query may name a channel and a cursor" {
-  channel: Channel = "FN31 IO91 20m"
-  expect parse("CURRENT   ") == :query(Query { tense: :current, channel: none })
-  expect parse("PAST AFTER x") == :query(Query { tense: :past, channel: none, cursor: "x" })
-  expect parse("PAST fn31 IO91wm 20M") == :query(Query { tense: :past, channel })
-  expect parse("PAST FN31 IO91 20m AFTER x") == :query(Query { tense: :past, channel, cursor: "x" })
+  pattern = Pattern { from: "FN31", to: "IO91", band: "20m" }
+  expect parse("CURRENT   ") == :query(Query { tense: :current })
+  expect parse("PAST AFTER x") == :query(Query { tense: :past, cursor: "x" })
+  expect parse("PAST fn31 IO91wm 20M") == :query(Query { tense: :past, pattern })
+  expect parse("PAST FN31 IO91 20m AFTER x") == :query(Query { tense: :past, pattern, cursor: "x" })
   expect parse("PAST FN31 IO91") fails :syntax
   expect parse("PAST FN31 IO9 20m") fails :square
+}
+
+test "a star matches all in a query, and is refused in a report" {
+  expect parse("PAST * * *") == parse("PAST")
+  expect parse("PAST * io91wm *") == :query(Query { tense: :past, pattern: Pattern { to: "IO91" } })
+  expect parse("CURRENT FN31 * 20m AFTER x") == :query(Query {
+    tense: :current,
+    pattern: Pattern { from: "FN31", band: "20m" },
+    cursor: "x",
+  })
+
+  expect parse("PAST * IO* *") fails :square
+  expect parse("PAST * * **") fails :band
+  expect parse("PAST * IO91") fails :syntax
+  expect parse("REPORT * A 20m 2027-03-04T12:00:00Z -3") fails :square
+  expect parse("REPORT IO91 * 20m 2027-03-04T12:00:00Z -3") fails :beacon
+  expect parse("REPORT IO91 A * 2027-03-04T12:00:00Z -3") fails :band
 }
 
 test "replies and noise aren't requests" {

@@ -1,13 +1,14 @@
 // Which openings are current, and how long past ones lasted.
 import time
 import server/store { Page }
-import ./openings { Channel, Id, Opening, Openings }
-import ./report { Second }
+import ./openings { Id, Opening, Openings }
+import ./pattern { Pattern }
+import ./report { Band, Second, Square }
 
 pub type Tense = current | past
 
-// With no channel, it asks about them all. The first page's cursor is empty.
-pub data Query { tense: Tense, channel: Channel?, cursor: Text = "" }
+// The first page's cursor is empty.
+pub data Query { tense: Tense, pattern: Pattern = Pattern {}, cursor: Text = "" }
 
 // This many of the longest lines fit in a datagram, along with a cursor.
 const page_size = 8
@@ -28,6 +29,9 @@ fn tense_of(id: Id, opening: Opening, now: Moment) -> Tense? {
   if opening.is_closed or now.seconds() > opening.open_until { return :past }
   if now.seconds() >= id.1 { :current } else { none }
 }
+
+// Whether it asks about this opening's path and band.
+fn Query.covers(self, id: Id) -> Bool { @pattern.matches(id.0) }
 
 // Returns the reply to a query. Only tests pass a `reach`.
 pub fn answer(openings: Openings, query: Query, now: Moment, reach: Reach = max_reach) -> Text {
@@ -67,7 +71,7 @@ fn find(
   rows = candidates(openings, query, now, reach + 1)
   var items = List<(Id, Opening)>()
   for at, (id, opening) in rows {
-    is_listed = tense_of(id, opening, now) == query.tense
+    is_listed = query.covers(id) and tense_of(id, opening, now) == query.tense
     if at == reach or (is_listed and items.size == page_size) {
       return Page { items, next: query.cursor_after(rows[at - 1].0) }
     }
@@ -85,10 +89,13 @@ fn candidates(openings: Openings, query: Query, now: Moment, count: Size) -> Lis
 
   rows = openings.rows
   last = query.last_id()
-  match (query.tense, query.channel) {
-    (:current, none) => read_first(rows.all_by(it => it.unclosed).after(last), count)
-    (:current, some(channel)) =>
-      read_first(rows.all_by(it => it.unclosed).under(channel).after(last), count)
+  match (query.tense, query.pattern.channel()) {
+    (:current, _) => {
+      key = Pattern { ..query.pattern, from: none }.key()
+      from: Text = query.pattern.from else ""
+      walk = rows.all_by(it => it.unclosed).with_prefix((key, from))
+      read_first(walk.after(last.map(id => (key, id.0, id.1))), count)
+    }
     (:past, none) => {
       // Usually every past opening has been closed, so there's no need to look at current ones.
       is_closing_late = not read_first(rows.all_by(it => it.ends.index).through(now), 1).is_empty()
@@ -98,7 +105,8 @@ fn candidates(openings: Openings, query: Query, now: Moment, count: Size) -> Lis
         rows.all_by(it => it.closed)
       }
 
-      read_first(walk.before(last.map(id => (id.1, id.0))).reversed(), count)
+      key = query.pattern.key()
+      read_first(walk.under(key).before(last.map(id => (key, id.1, id.0))).reversed(), count)
     }
     (:past, some(channel)) => read_first(rows.all().under(channel).before(last).reversed(), count)
   }
@@ -115,15 +123,21 @@ fn read_first<O: store.Order<Id, Opening, store.OnDisk>>(
 
 // A cursor names its list, and the last opening that the page looked at.
 fn Query.cursor_after(self, id: Id) -> Text {
-  scope = if @channel is none { "all" } else { "one" }
+  scope: Text = match (@pattern.from, @pattern.to, @pattern.band) {
+    (none, none, none) => "all"
+    (some(_), some(_), some(_)) => "one"
+    else => @pattern.key().replace(" ", ",")
+  }
+
   "{@tense.name}/{scope}/{id.0.replace(" ", "/")}/{id.1}"
 }
 
 // Returns the id in the cursor, or none if it isn't a cursor of this list.
 fn Query.last_id(self) -> Id? {
   [_, _, from, to, band, first_heard] = @cursor.split('/').list() else return none
-  id: Id = (@channel else "{from} {to} {band}", try Second.of(try first_heard.to_int()))
-  if @cursor_after(id) == @cursor { id } else { none }
+  channel = openings.channel_of(try Square.of(from), try Square.of(to), try Band.of(band))
+  id: Id = (channel, try Second.of(try first_heard.to_int()))
+  if @covers(id) and @cursor_after(id) == @cursor { id } else { none }
 }
 
 fn line(id: Id, opening: Opening) -> Text {

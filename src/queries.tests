@@ -3,6 +3,7 @@ import ./protocol
 import ./report { Report, Second, Square }
 
 const alpha = Beacon { name: "ALPHA", square: "FN31", band: "20m", cycle_seconds: 60 }
+const one_path = Pattern { from: "FN31", to: "IO91", band: "20m" }
 
 fn openings_of(receptions: [(Square, Second)], beacon: Beacon = alpha) -> Openings {
   var openings = Openings()
@@ -15,26 +16,25 @@ fn openings_of(receptions: [(Square, Second)], beacon: Beacon = alpha) -> Openin
 }
 
 // Returns when each of the openings that are found was first heard.
-fn starts(openings: Openings, tense: Tense, channel: Channel?, now: Int) -> List<Int> {
-  page = find(openings, Query { tense, channel }, Moment.from_seconds(now))
+fn starts(openings: Openings, tense: Tense, pattern: Pattern, now: Int) -> List<Int> {
+  page = find(openings, Query { tense, pattern }, Moment.from_seconds(now))
   page.items.map(((id, _)) => Int(id.1))
 }
 
 test "an opening is current from its first reception until two silent cycles have passed" {
   openings = openings_of([("IO91", 1_000), ("IO91", 1_060)])
-  channel: Channel? = each(none, some("FN31 IO91 20m"))
+  pattern = each(Pattern {}, one_path, Pattern { to: "IO91" })
   (now, current, past) = each((999, 0, 0), (1_000, 1, 0), (1_180, 1, 0), (1_181, 0, 1))
-  expect starts(openings, :current, channel, now).size == current
-  expect starts(openings, :past, channel, now).size == past
+  expect starts(openings, :current, pattern, now).size == current
+  expect starts(openings, :past, pattern, now).size == past
 }
 
 test "past openings come latest first, for every channel or for one" {
   openings = openings_of([("IO91", 1_000), ("AA00", 2_000), ("IO91", 3_000), ("AA00", 4_000)])
-  channel: Channel = "FN31 IO91 20m"
-  expect starts(openings, :past, none, 4_000) == [3_000, 2_000, 1_000]
-  expect starts(openings, :past, channel, 4_000) == [3_000, 1_000]
-  expect starts(openings, :current, none, 4_000) == [4_000]
-  expect starts(openings, :current, channel, 4_000) == []
+  expect starts(openings, :past, Pattern {}, 4_000) == [3_000, 2_000, 1_000]
+  expect starts(openings, :past, one_path, 4_000) == [3_000, 1_000]
+  expect starts(openings, :current, Pattern {}, 4_000) == [4_000]
+  expect starts(openings, :current, one_path, 4_000) == []
 }
 
 // Each of 250 listeners hears the beacon at this time.
@@ -43,8 +43,8 @@ fn crowd(time: Second) -> List<(Square, Second)> {
 }
 
 // Follows the cursors, and returns how many openings each page has.
-fn page_sizes(openings: Openings, tense: Tense, now: Int) -> List<Int> {
-  var query = Query { tense, channel: none }, sizes = List<Int>()
+fn page_sizes(openings: Openings, take query: Query, now: Int) -> List<Int> {
+  var sizes = List<Int>()
   loop {
     page = find(openings, query, Moment.from_seconds(now))
     sizes.push(page.items.size)
@@ -55,20 +55,66 @@ fn page_sizes(openings: Openings, tense: Tense, now: Int) -> List<Int> {
 test "a page looks through a hundred openings at most, and the next goes on from there" {
   // The crowd comes first in both lists. It hasn't begun at 1,000, and is overdue at 1,200.
   openings = openings_of(crowd(1_030) + [("IO91", 800), ("IO91", 1_000), ("IO91", 1_100)])
-  expect page_sizes(openings, :current, each(1_000, 1_200)) == [0, 0, 1]
-  expect page_sizes(openings, :past, 1_100) == [0, 0, 1]
+  expect page_sizes(openings, Query { tense: :current }, each(1_000, 1_200)) == [0, 0, 1]
+  expect page_sizes(openings, Query { tense: :past }, 1_100) == [0, 0, 1]
 }
 
 test "once the past openings are closed, current ones don't shorten a page of them" {
   var openings = openings_of(crowd(1_030) + [("IO91", 800)])
   _ = openings.close(("FN31 IO91 20m", 800), Moment.from_seconds(1_100))
-  expect page_sizes(openings, :past, 1_100) == [1]
+  pattern = each(Pattern {}, Pattern { from: "FN31" }, Pattern { band: "20m" })
+  expect page_sizes(openings, Query { tense: :past, pattern }, 1_100) == [1]
+}
+
+fn Openings.close_due(edit self, now: Int) {
+  moment = Moment.from_seconds(now)
+  for id in @rows.all_by(it => it.ends.index).through(moment).keys() { _ = @close(id, moment) }
+}
+
+fn any_pattern_of_one_path() -> Pattern {
+  Pattern {
+    from: each(none, one_path.from),
+    to: each(none, one_path.to),
+    band: each(none, one_path.band),
+  }
+}
+
+test "a query doesn't look at the openings of other paths and bands" {
+  // These sort on each side of the path, and one band begins as "20m" does.
+  var openings = Openings()
+  for square in [Square("FN30"), "FN31", "FN32"] {
+    for listener in [Square("IO90"), "IO91", "IO92"] {
+      for band in [Band("20"), "20m", "20mm"] {
+        for time in [Second(500), 1_000] {
+          report = Report { listener, beacon: "ALPHA", band, time, signal: 0 }
+          _ = openings.add(report, Beacon { ..alpha, square, band })
+        }
+      }
+    }
+  }
+
+  openings.close_due(1_000)
+  query = Query { tense: each(Tense.all), pattern: any_pattern_of_one_path() }
+  stars = query.pattern.key().count("*")
+  seen = candidates(openings, query, Moment.from_seconds(1_000), 101)
+
+  // One channel's past openings are read from the table, where its current one is too.
+  expect seen.size == if stars == 0 and query.tense is :past { 2 } else { 3.pow(stars) }
+  expect seen.all(((id, _)) => query.pattern.matches(id.0))
+}
+
+test "a cursor of one pattern gives the first page of another" {
+  openings = openings_of([("IO91", 1_000), ("IO91", 2_000)])
+  (issuer, pattern) = (any_pattern_of_one_path(), any_pattern_of_one_path())
+  cursor = Query { tense: :past, pattern: issuer }.cursor_after(("FN31 IO91 20m", 2_000))
+  page = find(openings, Query { tense: :past, pattern, cursor }, Moment.from_seconds(3_000))
+  expect page.items.size == if pattern == issuer { 1 } else { 2 }
 }
 
 test "a cursor still works after closing has caught up, or fallen behind" {
   var openings = openings_of(List.filled_by(10, i => (Square("IO9{i}"), Second(800))))
   now = Moment.from_seconds(1_100)
-  var query = Query { tense: :past, channel: none }
+  var query = Query { tense: :past }
   query.cursor = find(openings, query, now).next else panic("there's a second page")
   for id in openings.rows.all().keys() { _ = openings.close(id, now) }
   if each(false, true) {
@@ -84,7 +130,7 @@ test "a cursor still works after closing has caught up, or fallen behind" {
 
 test "a cursor that's been tampered with gives the first page" {
   openings = openings_of([("IO91", 1_000), ("IO91", 2_000)])
-  query = Query { tense: :past, channel: "FN31 IO91 20m", cursor: "past/one/FN31/IO91/20m/2000" }
+  query = Query { tense: :past, pattern: one_path, cursor: "past/one/FN31/IO91/20m/2000" }
   now = Moment.from_seconds(3_000)
   expect find(openings, query, now).items.size == 1
 
@@ -106,7 +152,7 @@ test "a page of the longest lines fits in a datagram" {
   start = 253_402_000_000
   openings = openings_of(List.filled_by(10, i => (Square("IO9{i}"), Second(start))), beacon)
   (tense, now) = each((Tense.current, start), (Tense.past, start + 121))
-  reply = answer(openings, Query { tense, channel: none }, Moment.from_seconds(now))
+  reply = answer(openings, Query { tense }, Moment.from_seconds(now))
   expect reply.contains("MORE")
 
   // These openings have one digit for how long they lasted, and one for their reports.

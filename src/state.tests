@@ -1,5 +1,6 @@
 // A model of the spec, which keeps every report and works the openings out afresh.
 import time
+import ./pattern { Pattern }
 import ./queries { Query, Reach, Tense }
 import ./report { Decibels, Square }
 
@@ -117,18 +118,35 @@ fn State.expect_short_pages(self, take query: Query, now: Int, reach: Reach, run
   panic("there are more pages than openings")
 }
 
-// One has no openings, and "20" begins as "20m" does.
-const asked_channels: List<Text> = [
-  "FN31 FN32 20m", "FN31 IO91 20m", "FN31 IO91 40m", "JO62 IO91 20m", "FN31 IO91 20",
+// There's each mix of stars. One has no openings, and "20" begins as "20m" does.
+const asked_patterns = [
+  Pattern {},
+  Pattern { from: "FN31", to: "FN32", band: "20m" },
+  Pattern { from: "FN31", to: "IO91", band: "20m" },
+  Pattern { from: "FN31", to: "IO91", band: "40m" },
+  Pattern { from: "JO62", to: "IO91", band: "20m" },
+  Pattern { from: "FN31", to: "IO91", band: "20" },
+  Pattern { from: "FN31" },
+  Pattern { to: "IO91" },
+  Pattern { band: "20m" },
+  Pattern { from: "FN31", to: "IO91" },
+  Pattern { from: "FN31", band: "20m" },
+  Pattern { to: "IO91", band: "20m" },
 ]
+
+fn is_asked_for(run: Run, query: Query) -> Bool {
+  Reception { beacon, listener, .. } = run[0]
+  (query.pattern.from else beacon.square) == beacon.square
+    and (query.pattern.to else listener) == listener
+    and (query.pattern.band else beacon.band) == beacon.band
+}
 
 fn State.expect_answers(self, model: Model, reach: Reach) {
   for tense in Tense.all {
     runs = model.listed(tense)
-    @expect_list(Query { tense, channel: none }, model.now, reach, runs)
-    for channel in asked_channels {
-      on_channel = runs.filter(run => run[0].channel() == channel)
-      @expect_list(Query { tense, channel }, model.now, reach, on_channel)
+    for pattern in asked_patterns {
+      query = Query { tense, pattern }
+      @expect_list(query, model.now, reach, runs.filter(run => is_asked_for(run, query)))
     }
   }
 }
