@@ -91,6 +91,66 @@ test "a cursor that's unknown, or is from another list, gives the first page" {
   })
 }
 
+const hourly_beacons = `
+  [
+    { "name": "A", "square": "FN31", "band": "20m", "cycle_seconds": 3600 },
+    { "name": "B", "square": "FN31", "band": "40m", "cycle_seconds": 3600 },
+    { "name": "C", "square": "JO62", "band": "20m", "cycle_seconds": 3600 }
+  ]
+  `
+
+// The past openings of `with_four_openings`, in the order that they're listed.
+const w = "JO62 IO91 20m 2027-03-01T23:00:00Z 2027-03-02T00:45:00Z 6300 2 -12\n"
+const x = "FN31 IO91 20m 2027-03-01T13:00:00Z 2027-03-01T13:00:00Z 0 1 -7\n"
+const y = "FN31 JN58 40m 2027-03-01T09:00:00Z 2027-03-01T09:10:00Z 600 2 -1\n"
+const z = "FN31 IO91 20m 2027-03-01T08:30:00Z 2027-03-01T10:15:00Z 6300 2 -4\n"
+
+// This scene begins just after 12:00 on 2027-03-04.
+fn with_four_openings(scene: fn()) {
+  scenarios.run(main, settings: arguments, files: [("beacons.json", hourly_beacons)], () => {
+    move_clock(day * 3 + 3h)
+    for report in [
+      "IO91 A 20m 2027-03-01T08:30:00Z -10",
+      "IO91 A 20m 2027-03-01T10:15:00Z -4",
+      "IO91 A 20m 2027-03-01T13:00:00Z -7",
+      "IO91 C 20m 2027-03-01T23:00:00Z -15",
+      "IO91 C 20m 2027-03-02T00:45:00Z -12",
+      "JN58 B 40m 2027-03-01T09:00:00Z -3",
+      "JN58 B 40m 2027-03-01T09:10:00Z -1",
+    ] {
+      expect send("REPORT {report}") == "OK\n"
+    }
+
+    scene()
+  })
+}
+
+test "a list can be narrowed to a square, a band or a stretch of time" {
+  with_four_openings(() => {
+    expect ask("PAST") == "OK 4\n{w}{x}{y}{z}" and ask("PAST * * *") == ask("PAST")
+    expect ask("PAST * io91wm *") == "OK 3\n{w}{x}{z}"
+    expect ask("PAST FN31 * *") == "OK 3\n{x}{y}{z}"
+    expect ask("PAST * * 40m") == "OK 1\n{y}"
+    expect ask("PAST SINCE 2027-03-01T09:00:00Z UNTIL 2027-03-01T23:00:00Z") == "OK 2\n{x}{y}"
+    expect ask("PAST SINCE 2027-03-02T00:00:00Z") == "OK 0\n"
+
+    expect send("REPORT IO91 B 40m 2027-03-04T12:00:00Z -9") == "OK\n"
+    expect ask("CURRENT * IO91 *")
+      == "OK 1\nFN31 IO91 40m 2027-03-04T12:00:00Z 2027-03-04T12:00:00Z 0 1 -9\n"
+    expect ask("CURRENT * * 20m") == "OK 0\n"
+  })
+}
+
+test "a query's refusal names what's wrong with it" {
+  with_four_openings(() => {
+    expect ask("PAST SINCE yesterday") == "ERR time\n"
+    expect ask("CURRENT SINCE 2027-03-01T00:00:00Z") == "ERR syntax\n"
+    expect ask("PAST UNTIL 2027-03-02T00:00:00Z SINCE 2027-03-01T00:00:00Z") == "ERR syntax\n"
+    expect ask("PAST * IO* *") == "ERR square\n"
+    expect send("REPORT * A 20m 2027-03-04T12:00:00Z -3") == "ERR square\n"
+  })
+}
+
 test "a duplicate is dropped and logged, whoever relays it" {
   with_server(() => {
     since = checkpoint()

@@ -1,8 +1,8 @@
 // The text of requests. README.md describes it.
 import ./pattern { Pattern }
-import ./queries { Query, Tense }
+import ./queries { Query, Tense, Window }
 import ./refusal { Refusal }
-import ./report { Report }
+import ./report { Report, Second }
 
 // This fits in one packet on any ordinary network.
 pub const max_datagram_size = 1_200
@@ -32,17 +32,28 @@ fn parse_report(words: [Str]) -> Report fails Refusal {
 }
 
 fn parse_query(tense: Tense, words: [Str]) -> Query fails Refusal {
-  match words {
-    [] => Query { tense }
-    ["AFTER", cursor] => Query { tense, cursor }
-    [from, to, band] => Query { tense, pattern: parse_pattern(from, to, band) }
-    [from, to, band, "AFTER", cursor] => Query {
-      tense,
-      pattern: parse_pattern(from, to, band),
-      cursor,
-    }
+  (path, parts) = match words {
+    [] | ["SINCE" | "UNTIL" | "AFTER", ..] => (("*", "*", "*"), words)
+    [from, to, band, ..] => ((from, to, band), words[3..])
     else => fail :syntax
   }
+
+  (since, after_since) = cut_part("SINCE", parts)
+  (until, after_until) = cut_part("UNTIL", after_since)
+  (cursor, rest) = cut_part("AFTER", after_until)
+  has_window = since is not none or until is not none
+  if not rest.is_empty() or (tense is :current and has_window) { fail :syntax }
+  Query {
+    tense,
+    pattern: parse_pattern(path.0, path.1, path.2),
+    window: parse_window(since, until),
+    cursor: cursor else "",
+  }
+}
+
+// Returns the keyword's value, if the words begin with those two, and the words that are left.
+fn cut_part(keyword: Str, words: [Str]) -> (Str?, [Str]) {
+  if words is [first, value, ..] and first == keyword { (value, words[2..]) } else { (none, words) }
 }
 
 fn parse_pattern(from: Str, to: Str, band: Str) -> Pattern fails Refusal {
@@ -54,4 +65,13 @@ fn parse_pattern(from: Str, to: Str, band: Str) -> Pattern fails Refusal {
   if to != "*" { pattern.to = some(report.parse_square(to) else fail :square) }
   if band != "*" { pattern.band = some(report.parse_band(band) else fail :band) }
   pattern
+}
+
+fn parse_window(since_word: Str?, until_word: Str?) -> Window fails Refusal {
+  since = since_word.map(word => report.parse_any_time(word) else fail Refusal.time)
+  until = until_word.map(word => report.parse_any_time(word) else fail Refusal.time)
+  if (since, until) is (some(start), some(end)) and end < start { fail :time }
+
+  // No opening began before 1970, so an earlier time keeps the same ones as that does.
+  Window { since: Second(max(since else 0, 0)), until: until.map(end => Second(max(end, 0))) }
 }

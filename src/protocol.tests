@@ -53,11 +53,58 @@ test "a star matches all in a query, and is refused in a report" {
   expect parse("REPORT IO91 A * 2027-03-04T12:00:00Z -3") fails :band
 }
 
+fn window_of(words: Str) -> Window {
+  some(:query(query)) = parse("PAST {words}") else panic("the line is a query")
+  query.window
+}
+
+test "a window's times are read as in a report, and may be of any age" {
+  path = each("", "* IO91 *", "FN31 IO91 since")
+  (nine, ten) = ("2027-03-01T09:00:00.9Z", "2027-03-01T11:00:00+01:00")
+  expect window_of("{path} SINCE {nine}") == Window { since: 1_803_891_600 }
+  expect window_of("{path} UNTIL {ten} AFTER x") == Window { until: 1_803_895_200 }
+  expect window_of("{path} SINCE {nine} UNTIL 2027-03-01T09:00:00.1Z AFTER x")
+    == Window { since: 1_803_891_600, until: 1_803_891_600 }
+  expect window_of("SINCE 0000-01-01T00:00:00Z UNTIL 9999-12-31T23:59:59Z")
+    == Window { until: 253_402_300_799 }
+  expect window_of("UNTIL 1969-12-31T23:59:59Z") == Window { until: 0 }
+}
+
+test "a window that can't be read, or runs backward, is refused" {
+  words = each(
+    "SINCE yesterday",
+    "UNTIL 2027-02-30T00:00:00Z",
+    "SINCE *",
+    "SINCE 2027-03-01T00:00:01Z UNTIL 2027-03-01T00:00:00Z",
+    "SINCE 1960-01-01T00:00:00Z UNTIL 1950-01-01T00:00:00Z",
+  )
+  expect parse("PAST {words}") fails :time
+}
+
+test "parts that are repeated, out of order or cut short are refused before their values are read" {
+  line = each(
+    "CURRENT SINCE @",
+    "CURRENT * * * UNTIL @",
+    "PAST UNTIL @ SINCE @",
+    "PAST SINCE @ SINCE @",
+    "PAST UNTIL @ UNTIL @",
+    "PAST AFTER x AFTER x",
+    "PAST AFTER x SINCE @",
+    "PAST SINCE @ * * *",
+    "PAST * * * * * *",
+    "PAST * IO91 SINCE @",
+    "PAST * IO* * SINCE",
+    "PAST SINCE @ UNTIL",
+    "PAST SINCE",
+  )
+  expect parse(line.replace("@", each("2027-03-01T00:00:00Z", "yesterday"))) fails :syntax
+}
+
 test "replies and noise aren't requests" {
   expect parse(each("", "OK\n", "DUPLICATE\n", "ERR syntax\n", "GET / HTTP/1.1")) is none
   expect parse([0xff, 0xfe]) is none
 }
 
 test "no datagram makes the parser panic" (rest: List<u8>) {
-  _ = parse(concat([each("REPORT ", "PAST "), rest])) catch _ { none }
+  _ = parse(concat([each("REPORT ", "PAST ", "PAST SINCE "), rest])) catch _ { none }
 }

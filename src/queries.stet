@@ -7,8 +7,15 @@ import ./report { Band, Second, Square }
 
 pub type Tense = current | past
 
-// The first page's cursor is empty.
-pub data Query { tense: Tense, pattern: Pattern = Pattern {}, cursor: Text = "" }
+// It keeps the openings that were first heard at or after `since`, and before `until`.
+pub data Window { since: Second = 0, until: Second? = none }
+
+pub data Query {
+  tense: Tense,
+  pattern: Pattern = Pattern {},
+  window: Window = Window {},  // Only a query about the past narrows this.
+  cursor: Text = "",           // The first page's is empty.
+}
 
 // This many of the longest lines fit in a datagram, along with a cursor.
 const page_size = 8
@@ -30,8 +37,12 @@ fn tense_of(id: Id, opening: Opening, now: Moment) -> Tense? {
   if now.seconds() >= id.1 { :current } else { none }
 }
 
-// Whether it asks about this opening's path and band.
-fn Query.covers(self, id: Id) -> Bool { @pattern.matches(id.0) }
+fn Window.has(self, time: Second) -> Bool {
+  @since <= time and (@until is not some(until) or time < until)
+}
+
+// Whether it asks about this opening's path, band and time.
+fn Query.covers(self, id: Id) -> Bool { @pattern.matches(id.0) and @window.has(id.1) }
 
 // Returns the reply to a query. Only tests pass a `reach`.
 pub fn answer(openings: Openings, query: Query, now: Moment, reach: Reach = max_reach) -> Text {
@@ -89,6 +100,7 @@ fn candidates(openings: Openings, query: Query, now: Moment, count: Size) -> Lis
 
   rows = openings.rows
   last = query.last_id()
+  Window { since, until } = query.window
   match (query.tense, query.pattern.channel()) {
     (:current, _) => {
       key = Pattern { ..query.pattern, from: none }.key()
@@ -99,16 +111,20 @@ fn candidates(openings: Openings, query: Query, now: Moment, count: Size) -> Lis
     (:past, none) => {
       // Usually every past opening has been closed, so there's no need to look at current ones.
       is_closing_late = not read_first(rows.all_by(it => it.ends.index).through(now), 1).is_empty()
-      walk = if is_closing_late {
+      index = if is_closing_late {
         rows.all_by(it => it.first_heard)
       } else {
         rows.all_by(it => it.closed)
       }
 
       key = query.pattern.key()
-      read_first(walk.under(key).before(last.map(id => (key, id.1, id.0))).reversed(), count)
+      walk = index.under(key).from((key, since)).before(until.map(time => (key, time)))
+      read_first(walk.before(last.map(id => (key, id.1, id.0))).reversed(), count)
     }
-    (:past, some(channel)) => read_first(rows.all().under(channel).before(last).reversed(), count)
+    (:past, some(channel)) => {
+      walk = rows.all().under(channel).from((channel, since))
+      read_first(walk.before(until.map(time => (channel, time))).before(last).reversed(), count)
+    }
   }
 }
 
@@ -123,12 +139,14 @@ fn read_first<O: store.Order<Id, Opening, store.OnDisk>>(
 
 // A cursor names its list, and the last opening that the page looked at.
 fn Query.cursor_after(self, id: Id) -> Text {
-  scope: Text = match (@pattern.from, @pattern.to, @pattern.band) {
+  var scope: Text = match (@pattern.from, @pattern.to, @pattern.band) {
     (none, none, none) => "all"
     (some(_), some(_), some(_)) => "one"
     else => @pattern.key().replace(" ", ",")
   }
 
+  if @window.since > 0 { scope.add(",since{@window.since}") }
+  if @window.until is some(until) { scope.add(",until{until}") }
   "{@tense.name}/{scope}/{id.0.replace(" ", "/")}/{id.1}"
 }
 

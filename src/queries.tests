@@ -103,6 +103,34 @@ test "a query doesn't look at the openings of other paths and bands" {
   expect seen.all(((id, _)) => query.pattern.matches(id.0))
 }
 
+test "a query doesn't look at the openings of other times" {
+  var openings = openings_of(List.filled_by(5, i => (Square("IO91"), Second(1_000 * i))))
+  if each(false, true) { openings.close_due(9_000) }
+  (window, expected): (Window, List<Int>) = each(
+    (Window { since: 1_000, until: 3_000 }, [2_000, 1_000]),
+    (Window { since: 1_001, until: 3_001 }, [3_000, 2_000]),
+    (Window { since: 4_000 }, [4_000]),
+    (Window { until: 1 }, [0]),
+    (Window { until: 0 }, []),
+    (Window { since: 2_000, until: 2_000 }, []),
+  )
+  query = Query { tense: :past, pattern: any_pattern_of_one_path(), window }
+  seen = candidates(openings, query, Moment.from_seconds(9_000), 101)
+  expect seen.map(((id, _)) => Int(id.1)) == expected
+}
+
+fn any_window() -> Window {
+  Window { since: each(0, 1, 2), until: each(none, some(2_001), some(2_002)) }
+}
+
+test "a cursor of one window gives the first page of another" {
+  openings = openings_of([("IO91", 1_000), ("IO91", 2_000)])
+  (issuer, window) = (any_window(), any_window())
+  cursor = Query { tense: :past, window: issuer }.cursor_after(("FN31 IO91 20m", 2_000))
+  page = find(openings, Query { tense: :past, window, cursor }, Moment.from_seconds(3_000))
+  expect page.items.size == if window == issuer { 1 } else { 2 }
+}
+
 test "a cursor of one pattern gives the first page of another" {
   openings = openings_of([("IO91", 1_000), ("IO91", 2_000)])
   (issuer, pattern) = (any_pattern_of_one_path(), any_pattern_of_one_path())
@@ -152,7 +180,13 @@ test "a page of the longest lines fits in a datagram" {
   start = 253_402_000_000
   openings = openings_of(List.filled_by(10, i => (Square("IO9{i}"), Second(start))), beacon)
   (tense, now) = each((Tense.current, start), (Tense.past, start + 121))
-  reply = answer(openings, Query { tense }, Moment.from_seconds(now))
+  query = Query {
+    tense,
+    pattern: Pattern { from: "FN31", band: beacon.band },
+    window: Window { since: start, until: start + 1 },
+  }
+
+  reply = answer(openings, query, Moment.from_seconds(now))
   expect reply.contains("MORE")
 
   // These openings have one digit for how long they lasted, and one for their reports.

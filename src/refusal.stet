@@ -1,6 +1,6 @@
 // Why a request is refused. The reply is ERR and the case's name.
 pub type Refusal =
-  | syntax  // It has too many words, or too few.
+  | syntax  // It has too many words or too few, or they're out of order.
   | square
   | beacon  // No such beacon is listed.
   | band    // It isn't a band, or isn't the one that the beacon sends on.

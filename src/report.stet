@@ -36,7 +36,9 @@ pub fn parse_beacon_name(word: Str) -> BeaconName? { BeaconName.of(word.upper_as
 pub fn parse_band(word: Str) -> Band? { Band.of(word.lower_ascii()) }
 
 // Reads an RFC 3339 time, and drops any fraction of a second.
-pub fn parse_time(word: Str) -> Second? { Second.of((try time.parse(word)).seconds()) }
+pub fn parse_any_time(word: Str) -> Int? { (try time.parse(word)).seconds() }
+
+pub fn parse_time(word: Str) -> Second? { Second.of(try parse_any_time(word)) }
 
 pub fn parse_signal(word: Str) -> Decibels? { Decibels.of(try word.to_int()) }
 

@@ -1,7 +1,7 @@
 // A model of the spec, which keeps every report and works the openings out afresh.
 import time
 import ./pattern { Pattern }
-import ./queries { Query, Reach, Tense }
+import ./queries { Query, Reach, Tense, Window }
 import ./report { Decibels, Square }
 
 // The first two share a path and a band.
@@ -37,6 +37,7 @@ type Model {
   now: Int = 1_010,
   accepted: List<Reception> = [],
   forgotten: List<Reception> = [],
+  window: Window = Window { since: 1_003, until: 1_020 },  // The past is asked about in this too.
   closed: List<Run> = [],  // These stay past if the clock is set back, until a report revises them.
 }
 
@@ -135,17 +136,23 @@ const asked_patterns = [
 ]
 
 fn is_asked_for(run: Run, query: Query) -> Bool {
-  Reception { beacon, listener, .. } = run[0]
+  Reception { beacon, listener, time: first_heard, .. } = run[0]
   (query.pattern.from else beacon.square) == beacon.square
     and (query.pattern.to else listener) == listener
     and (query.pattern.band else beacon.band) == beacon.band
+    and first_heard >= query.window.since
+    and first_heard < (query.window.until else Int.max_value())
 }
 
 fn State.expect_answers(self, model: Model, reach: Reach) {
   for tense in Tense.all {
     runs = model.listed(tense)
-    for pattern in asked_patterns {
-      query = Query { tense, pattern }
+    var asked = asked_patterns.map(pattern => Query { tense, pattern })
+    if tense is :past {
+      asked += asked.map(it => Query { ..it, window: model.window })
+    }
+
+    for query in asked {
       @expect_list(query, model.now, reach, runs.filter(run => is_asked_for(run, query)))
     }
   }
@@ -193,6 +200,7 @@ type Step =
   | flicker
   | tick
   | set_clock(Era, Offset)
+  | set_window(Offset, Offset?)
   | close_due
   | forget_due
 
@@ -222,6 +230,10 @@ fn compare_with_model(key: HashKey, reach: SmallReach, steps: [Step]) {
     match step {
       :tick => model.now += 3
       :set_clock(era, offset) => model.now = era.start + offset
+      :set_window(offset, span) => model.window = Window {
+        since: 1_000 + offset,
+        until: span.map(seconds => Second(1_000 + offset + seconds)),
+      }
       :close_due => {
         state.close_due(Moment.from_seconds(model.now))
         model.close_due()
