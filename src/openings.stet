@@ -30,6 +30,9 @@ pub data Opening {
   is_closed: Bool = false,  // Its end has been noticed and logged.
 }
 
+// In seconds, from its first reception to its last.
+pub fn Opening.lasted(self, id: Id) -> Int { @last_heard - id.1 }
+
 // Whether this is the opening that was there `earlier`, which may have been closed since.
 pub spec fn Opening.is_same_or_closed(self, earlier: Opening?) -> Bool {
   earlier is some(was) and (self == was or self == Opening { ..was, is_closed: true })

@@ -162,6 +162,5 @@ fn line(id: Id, opening: Opening) -> Text {
   (channel, first_heard) = id
   first = time.Timestamp.of(Moment.from_seconds(first_heard))
   last = time.Timestamp.of(Moment.from_seconds(opening.last_heard))
-  lasted = opening.last_heard - first_heard
-  "{channel} {first} {last} {lasted} {opening.reports} {opening.best_signal}\n"
+  "{channel} {first} {last} {opening.lasted(id)} {opening.reports} {opening.best_signal}\n"
 }
