@@ -4,7 +4,7 @@ import io
 import tasks
 import server/store
 import server/scenarios {
-  becomes_true, checkpoint, day, host, main_host, move_clock, power_loss, send_sigterm,
+  becomes_true, checkpoint, day, host, kill, main_host, move_clock, power_loss, send_sigterm,
   set_disk_fault, start, start_command, udp_connect_to, wait, write_bytes,
 }
 
@@ -141,11 +141,55 @@ test "a list can be narrowed to a square, a band or a stretch of time" {
   })
 }
 
+test "a total sums up the past openings that match, and a tie goes to the first listed" {
+  with_four_openings(() => {
+    expect ask("TOTAL * IO91 *")
+      == "OK 3 12600 5\nLONGEST {w}HOURS 2700{" 0".repeat(7)} 1800 3600 900{" 0".repeat(12)} 3600\n"
+    expect ask("TOTAL JO62 * * UNTIL 2027-03-02T00:00:00Z")
+      == "OK 1 6300 2\nLONGEST {w}HOURS 2700{" 0".repeat(22)} 3600\n"
+
+    expect send("REPORT IO91 B 40m 2027-03-04T12:00:00Z -9") == "OK\n"  // This one is current.
+    expect ask("TOTAL * * 40m").starts_with("OK 1 600 2\nLONGEST {y}")
+  })
+}
+
+test "a total follows a late report that joins two openings, even after a kill" {
+  with_four_openings(() => {
+    expect send("REPORT IO91 A 20m 2027-03-01T11:30:00Z -20") == "OK\n"
+    expect send("REPORT IO91 A 20m 2027-03-01T11:30:00Z -20") == "DUPLICATE\n"
+    kill()
+    start([])
+    path = each("FN31 IO91 20m", "FN31 IO91 *", "FN31 * 20m")
+    expect ask("TOTAL {path} SINCE 2027-03-01T12:00:00Z") == "OK 0 0 0\n"
+    expect ask("TOTAL {path}") == """
+      OK 1 16200 4
+      LONGEST FN31 IO91 20m 2027-03-01T08:30:00Z 2027-03-01T13:00:00Z 16200 4 -4
+      HOURS 0 0 0 0 0 0 0 0 1800 3600 3600 3600 3600 0 0 0 0 0 0 0 0 0 0 0
+
+      """
+  })
+}
+
+test "an opening of over a day adds to some hours twice" {
+  with_four_openings(() => {
+    for hour in 0..=26 by 2 {
+      time = "2027-03-0{1 + hour / 24}T{(hour % 24).zero_pad(2)}:30:00Z"
+      expect send("REPORT KP20 C 20m {time} -8") == "OK\n"
+    }
+
+    [head, _, hours] = ask("TOTAL * KP20 *").lines() else panic("a total has three lines")
+    expect head == "OK 1 93600 14" and hours == "HOURS 5400 7200 5400{" 3600".repeat(21)}"
+  })
+}
+
 test "a query's refusal names what's wrong with it" {
   with_four_openings(() => {
     expect ask("PAST SINCE yesterday") == "ERR time\n"
     expect ask("CURRENT SINCE 2027-03-01T00:00:00Z") == "ERR syntax\n"
     expect ask("PAST UNTIL 2027-03-02T00:00:00Z SINCE 2027-03-01T00:00:00Z") == "ERR syntax\n"
+    expect ask("TOTAL SINCE 2027-03-02T00:00:00Z UNTIL 2027-03-01T00:00:00Z") == "ERR time\n"
+    expect ask("TOTAL * IO91") == "ERR syntax\n"
+    expect send("TOTAL * IO91 *") == "ERR pad\n"
     expect ask("PAST * IO* *") == "ERR square\n"
     expect send("REPORT * A 20m 2027-03-04T12:00:00Z -3") == "ERR square\n"
   })
@@ -212,7 +256,7 @@ fn transcript_of_new_server() -> List<Text> {
   replies += [hear("09:00:00"), hear("09:05:00"), ask("CURRENT"), send("PAST")]
   replies.push(send("REPORT IO91 ALPHA 20m 2027-02-01T09:00:00Z -12"))
   wait(3m)
-  replies.push(ask("PAST"))
+  replies += [ask("PAST"), ask("TOTAL")]
   send_sigterm()
 
   main_host().run_function(() => io.remove_tree("data"))
@@ -467,6 +511,12 @@ test "a sender who is over its quota is refused for a while" {
     expect hear("09:00:01") == "ERR busy\n" and ask("PAST") == "ERR busy\n"
     wait(2m)
     expect hear("09:00:01") == "OK\n"
+  })
+}
+
+test "a total counts toward the quota" {
+  with_server(flags: ["--per-minute", "2"], () => {
+    expect List.filled_by(3, _ => ask("TOTAL")) == ["OK 0 0 0\n", "OK 0 0 0\n", "ERR busy\n"]
   })
 }
 

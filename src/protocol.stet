@@ -7,7 +7,10 @@ import ./report { Report, Second }
 // This fits in one packet on any ordinary network.
 pub const max_datagram_size = 1_200
 
-pub type Request = report(Report) | query(Query)
+pub type Request =
+  | report(Report)
+  | query(Query)
+  | total(Query)  // It asks for the total of what this query lists.
 
 // Returns none for a datagram that isn't a request at all.
 pub fn parse(datagram: [u8]) -> Request? fails Refusal {
@@ -16,6 +19,7 @@ pub fn parse(datagram: [u8]) -> Request? fails Refusal {
     ["REPORT", ..] => :report(parse_report(words[1..]))
     ["CURRENT", ..] => :query(parse_query(:current, words[1..]))
     ["PAST", ..] => :query(parse_query(:past, words[1..]))
+    ["TOTAL", ..] => :total(parse_query(:past, words[1..]))
     else => none
   }
 }

@@ -106,5 +106,5 @@ test "replies and noise aren't requests" {
 }
 
 test "no datagram makes the parser panic" (rest: List<u8>) {
-  _ = parse(concat([each("REPORT ", "PAST ", "PAST SINCE "), rest])) catch _ { none }
+  _ = parse(concat([each("REPORT ", "PAST ", "PAST SINCE ", "TOTAL "), rest])) catch _ { none }
 }

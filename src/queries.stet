@@ -22,7 +22,7 @@ const page_size = 8
 
 // How many openings one page may look through. Anyone can make a great many that a list leaves
 // out, and while a query reads those, reports wait and are lost.
-const max_reach = 100
+pub const max_reach = 100
 
 pub type Reach = Int where 1 <= it <= max_reach
 
@@ -46,6 +46,25 @@ fn Query.covers(self, id: Id) -> Bool { @pattern.matches(id.0) and @window.has(i
 
 // Returns the reply to a query. Only tests pass a `reach`.
 pub fn answer(openings: Openings, query: Query, now: Moment, reach: Reach = max_reach) -> Text {
+  // It reads just the one page.
+  claim never uses store.DiskReads except [find]
+  claim find.calls.size <= 1
+
+  page = find(openings, query, now, reach)
+  var reply = "OK {page.items.size}\n"
+  for (id, opening) in page.items { reply.add(line(id, opening)) }
+  if page.next is some(cursor) { reply.add("MORE {cursor}\n") }
+  reply
+}
+
+// A page ends when it has `size` openings, or when it has looked through `reach` of them.
+pub fn find(
+  openings: Openings,
+  query: Query,
+  now: Moment,
+  reach: Reach = max_reach,
+  size: Reach = page_size,
+) -> Page<(Id, Opening)> {
   // However many openings there are, it reads just a few. The two other exceptions are the
   // library's own halves of `Iter.next`, which the second claim rules out.
   claim never uses store.DiskReads except [
@@ -57,20 +76,6 @@ pub fn answer(openings: Openings, query: Query, now: Moment, reach: Reach = max_
   claim read_first.calls.size <= 2
   claim before read_first(_, count) { count <= 101 }
 
-  page = find(openings, query, now, reach)
-  var reply = "OK {page.items.size}\n"
-  for (id, opening) in page.items { reply.add(line(id, opening)) }
-  if page.next is some(cursor) { reply.add("MORE {cursor}\n") }
-  reply
-}
-
-// A page ends when it's full, or when it has looked through `reach` openings.
-fn find(
-  openings: Openings,
-  query: Query,
-  now: Moment,
-  reach: Reach = max_reach,
-) -> Page<(Id, Opening)> {
   claim every (id, opening) in result.items {
     openings.rows.row(id) == opening and match query.tense {
       :current => id.1 <= now.seconds() <= opening.open_until
@@ -83,7 +88,7 @@ fn find(
   var items = List<(Id, Opening)>()
   for at, (id, opening) in rows {
     is_listed = query.covers(id) and tense_of(id, opening, now) == query.tense
-    if at == reach or (is_listed and items.size == page_size) {
+    if at == reach or (is_listed and items.size == size) {
       return Page { items, next: query.cursor_after(rows[at - 1].0) }
     }
 
@@ -147,18 +152,27 @@ fn Query.cursor_after(self, id: Id) -> Text {
 
   if @window.since > 0 { scope.add(",since{@window.since}") }
   if @window.until is some(until) { scope.add(",until{until}") }
-  "{@tense.name}/{scope}/{id.0.replace(" ", "/")}/{id.1}"
+  "{@tense.name}/{scope}/{id_text(id)}"
 }
 
 // Returns the id in the cursor, or none if it isn't a cursor of this list.
-fn Query.last_id(self) -> Id? {
-  [_, _, from, to, band, first_heard] = @cursor.split('/').list() else return none
-  channel = openings.channel_of(try Square.of(from), try Square.of(to), try Band.of(band))
-  id: Id = (channel, try Second.of(try first_heard.to_int()))
+pub fn Query.last_id(self) -> Id? {
+  (_, after_tense) = @cursor.cut('/')
+  (_, after_scope) = (try after_tense).cut('/')
+  id = try parse_id(try after_scope)
   if @covers(id) and @cursor_after(id) == @cursor { id } else { none }
 }
 
-fn line(id: Id, opening: Opening) -> Text {
+// As it's written in a cursor.
+pub fn id_text(id: Id) -> Text { "{id.0.replace(" ", "/")}/{id.1}" }
+
+pub fn parse_id(text: Str) -> Id? {
+  [from, to, band, first_heard] = text.split('/').list() else return none
+  channel = openings.channel_of(try Square.of(from), try Square.of(to), try Band.of(band))
+  (channel, try Second.of(try first_heard.to_int()))
+}
+
+pub fn line(id: Id, opening: Opening) -> Text {
   (channel, first_heard) = id
   first = time.Timestamp.of(Moment.from_seconds(first_heard))
   last = time.Timestamp.of(Moment.from_seconds(opening.last_heard))

@@ -3,6 +3,7 @@ import time
 import ./pattern { Pattern }
 import ./queries { Query, Reach, Tense, Window }
 import ./report { Decibels, Square }
+import ./totals
 
 // The first two share a path and a band.
 const network = [
@@ -119,6 +120,34 @@ fn State.expect_short_pages(self, take query: Query, now: Int, reach: Reach, run
   panic("there are more pages than openings")
 }
 
+fn lasted(run: Run) -> Int { run[run.size - 1].time - run[0].time }
+
+fn model_total(runs: [Run]) -> Text {
+  head = "OK {runs.size} {runs.sum(run => lasted(run))} {runs.sum(run => run.size)}\n"
+  longest =
+    runs.first_where(run => runs.all(other => lasted(other) <= lasted(run))) else return head
+  var hours = [0; 24]
+  for run in runs {
+    for second in run[0].time..run[run.size - 1].time { hours[second / 3_600 % 24] += 1 }
+  }
+
+  "{head}LONGEST {model_line(longest)}\nHOURS{hours.map(it => " {it}").join("")}\n"
+}
+
+// Sends each request twice, and expects the total of these openings within this many requests.
+fn State.expect_total(self, take query: Query, now: Int, reach: Reach, runs: [Run], requests: Int) {
+  for _ in 0..requests {
+    reply = totals.answer(@openings, query, Moment.from_seconds(now), reach)
+    expect totals.answer(@openings, query, Moment.from_seconds(now), reach) == reply
+    query.cursor = reply.strip_prefix("MORE ")?.trim_suffix("\n") else {
+      expect reply == model_total(runs)
+      return
+    }
+  }
+
+  panic("the total takes too many requests")
+}
+
 // There's each mix of stars. One has no openings, and "20" begins as "20m" does.
 const asked_patterns = [
   Pattern {},
@@ -145,6 +174,7 @@ fn is_asked_for(run: Run, query: Query) -> Bool {
 }
 
 fn State.expect_answers(self, model: Model, reach: Reach) {
+  all_runs = model.runs()
   for tense in Tense.all {
     runs = model.listed(tense)
     var asked = asked_patterns.map(pattern => Query { tense, pattern })
@@ -153,7 +183,12 @@ fn State.expect_answers(self, model: Model, reach: Reach) {
     }
 
     for query in asked {
-      @expect_list(query, model.now, reach, runs.filter(run => is_asked_for(run, query)))
+      matching = runs.filter(run => is_asked_for(run, query))
+      @expect_list(query, model.now, reach, matching)
+      if tense is :past {
+        with_current = all_runs.count(run => is_asked_for(run, query))
+        @expect_total(query, model.now, reach, matching, requests: 1 + with_current / reach)
+      }
     }
   }
 }

@@ -14,6 +14,7 @@ import ./quota { PerMinute }
 import ./refusal { Refusal }
 import ./report { Report }
 import ./state { State, database }
+import ./totals
 
 pub data Settings { network: Beacons, per_minute: PerMinute }
 
@@ -69,8 +70,9 @@ fn reply_to(settings: Settings, datagram: Datagram) -> Text? {
     if not quota.admits(datagram.sender, settings.per_minute) { fail Refusal.busy }
     match request {
       :report(report) => some(record(settings.network, report))
-      :query(_) if datagram.bytes.size < protocol.max_datagram_size => fail Refusal.pad
+      :query(_) | :total(_) if datagram.bytes.size < protocol.max_datagram_size => fail Refusal.pad
       :query(query) => some(answer(query))
+      :total(query) => some(answer_total(query))
     }
   } catch e {
     refusal: Refusal = match e {
@@ -131,4 +133,11 @@ fn answer(query: Query) -> Text {
 
   now = Clock.now()
   store.read_state(database.state(), state => queries.answer(state.openings, query, now))
+}
+
+fn answer_total(query: Query) -> Text {
+  claim before totals.answer(_, asked, at, _) { asked == query and Clock.now returned at }
+
+  now = Clock.now()
+  store.read_state(database.state(), state => totals.answer(state.openings, query, now))
 }

@@ -1,6 +1,10 @@
-// What some openings add up to.
-import ./openings { Id, Opening }
-import ./report { Second }
+// What past openings add up to. A request adds one page of them, and the sum so far travels in the
+// cursor. So the server keeps nothing between requests, and a repeated one counts nothing twice.
+import crc
+import server/store
+import ./openings { Id, Opening, Openings }
+import ./queries { Query, Reach }
+import ./report { Decibels, Second }
 
 pub data Total {
   openings: Int = 0,
@@ -28,4 +32,82 @@ pub fn Total.add(edit self, id: Id, opening: Opening) {
 
   if @longest is some((best_id, best)) and best.lasted(best_id) >= opening.lasted(id) { return }
   @longest = (id, opening)
+}
+
+// Returns the reply to a request for the total of this query's list. Only tests pass a `reach`.
+pub fn answer(
+  openings: Openings,
+  query: Query,
+  now: Moment,
+  reach: Reach = queries.max_reach,
+) -> Text {
+  // It reads just the one page.
+  claim never uses store.DiskReads except [queries.find]
+  claim queries.find.calls.size <= 1
+
+  (earlier, rest) = resume(query) else (Total {}, Query { ..query, cursor: "" })
+  page = queries.find(openings, rest, now, reach, size: reach)
+  total = earlier.plus(page.items)
+  if page.next is some(next) { "MORE {total.cursor(next)}\n" } else { total.reply() }
+}
+
+fn Total.plus(take self, rows: [(Id, Opening)]) -> Total {
+  for (id, opening) in rows { @add(id, opening) }
+  self
+}
+
+fn Total.reply(self) -> Text {
+  head = "OK {@openings} {@seconds()} {@reports}\n"
+  (id, opening) = @longest else return head
+  "{head}LONGEST {queries.line(id, opening)}HOURS {joined(@hours, " ")}\n"
+}
+
+fn joined(numbers: [Int], separator: Str) -> Text { numbers.map(it => "{it}").join(separator) }
+
+// It has the cursor of the list's next page, which names the query, and then this total.
+fn Total.cursor(self, next: Str) -> Text {
+  var body = "{next}:{@openings}:{@reports}:{joined(@hours, ",")}"
+  if @longest is some((id, it)) {
+    body.add(":{queries.id_text(id)}:{it.last_heard}:{it.open_until}:{it.reports}:{it.best_signal}")
+  }
+
+  with_checksum(body)
+}
+
+// Without this, a cursor that was miscopied could give a wrong total. It's no secret, as a sender
+// who forges a cursor changes only the answer to that request.
+fn with_checksum(body: Str) -> Text { "{body}:{crc.crc32(0, body)}" }
+
+// Returns the total so far and the query for the rest, or none if the cursor isn't this query's.
+fn resume(query: Query) -> (Total, Query)? {
+  (body, _) = query.cursor.cut_last(':')
+  if with_checksum(body) != query.cursor { return none }
+  fields = body.split(':').list()
+  [next, count, reports, hours_text, ..] = fields else return none
+  rest = Query { ..query, cursor: next }
+  if rest.last_id() is none { return none }
+
+  var total = Total { openings: try parse_sum(count), reports: try parse_sum(reports) }
+  hours = hours_text.split(',').list()
+  if hours.size != 24 { return none }
+  for hour, seconds in hours { total.hours[hour] = try parse_sum(seconds) }
+  if fields.size > 4 { total.longest = some(try parse_longest(fields[4..])) }
+  (total, rest)
+}
+
+// No real sum comes near this. It keeps a forged one from overflowing when the hours are added up.
+type Sum = Int where 0 <= it <= 100_000_000_000_000_000
+
+fn parse_sum(text: Str) -> Sum? { Sum.of(try text.to_int()) }
+
+fn parse_longest(fields: [Str]) -> (Id, Opening)? {
+  [id, last_heard, open_until, reports, best_signal] = fields else return none
+  opening = Opening {
+    last_heard: try Second.of(try last_heard.to_int()),
+    open_until: try open_until.to_int(),
+    reports: try reports.to_int(),
+    best_signal: try Decibels.of(try best_signal.to_int()),
+  }
+
+  (try queries.parse_id(id), opening)
 }
