@@ -182,6 +182,32 @@ test "an opening of over a day adds to some hours twice" {
   })
 }
 
+// Follows the cursors, and returns the last reply.
+fn total(query: Str, client: Str) -> Text {
+  var request: Text = query
+  loop {
+    reply = send(request.pad_end(1_200), client)
+    cursor = reply.strip_prefix("MORE ") else return reply
+    request = "{query} AFTER {cursor}"
+  }
+}
+
+test "totals that take turns with each other, and with new reports, don't disturb each other" {
+  with_server(() => {
+    for i in 0..110 {
+      expect hear("{(i / 20).zero_pad(2)}:{(i % 20 * 3).zero_pad(2)}:00") == "OK\n"
+    }
+
+    replies = simulate(only: [], () => tasks.map_index(3, i => match i {
+      0 => total("TOTAL * IO91 *", "first")
+      1 => total("TOTAL SINCE 2027-03-01T00:10:00Z", "second")
+      else => hear("09:00:00", "relay")
+    }))
+
+    expect replies.map(it => Text(it.lines()[0])) == ["OK 110 0 110", "OK 106 0 106", "OK"]
+  })
+}
+
 test "a query's refusal names what's wrong with it" {
   with_four_openings(() => {
     expect ask("PAST SINCE yesterday") == "ERR time\n"
