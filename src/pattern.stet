@@ -19,3 +19,10 @@ pub fn Pattern.matches(self, channel: Channel) -> Bool {
     and (@to is none or @to == to)
     and (@band is none or @band == band)
 }
+
+pub proof fn only_a_star_matches_others(pattern: Pattern, from: Square, to: Square, band: Band) {
+  claim pattern.matches(openings.channel_of(from, to, band))
+    == ((pattern.from else from) == from
+      and (pattern.to else to) == to
+      and (pattern.band else band) == band)
+}

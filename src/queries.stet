@@ -1,7 +1,7 @@
 // Which openings are current, and how long past ones lasted.
 import time
 import server/store { Page }
-import ./openings { Id, Opening, Openings }
+import ./openings { Channel, Id, Opening, Openings }
 import ./pattern { Pattern }
 import ./report { Band, Second, Square }
 
@@ -83,6 +83,12 @@ pub fn find(
     }
   }
 
+  claim every (id, _) in result.items {
+    query.pattern.matches(id.0)
+      and query.window.since <= id.1
+      and if query.window.until is some(until) { id.1 < until }
+  }
+
   // The extra one shows whether there are more.
   rows = candidates(openings, query, now, reach + 1)
   var items = List<(Id, Opening)>()
@@ -103,34 +109,54 @@ pub fn find(
 fn candidates(openings: Openings, query: Query, now: Moment, count: Size) -> List<(Id, Opening)> {
   claim every (id, opening) in result { openings.rows.row(id) == opening }
 
-  rows = openings.rows
-  last = query.last_id()
-  Window { since, until } = query.window
   match (query.tense, query.pattern.channel()) {
-    (:current, _) => {
-      key = Pattern { ..query.pattern, from: none }.key()
-      from: Text = query.pattern.from else ""
-      walk = rows.all_by(it => it.unclosed).with_prefix((key, from))
-      read_first(walk.after(last.map(id => (key, id.0, id.1))), count)
-    }
-    (:past, none) => {
-      // Usually every past opening has been closed, so there's no need to look at current ones.
-      is_closing_late = not read_first(rows.all_by(it => it.ends.index).through(now), 1).is_empty()
-      index = if is_closing_late {
-        rows.all_by(it => it.first_heard)
-      } else {
-        rows.all_by(it => it.closed)
-      }
-
-      key = query.pattern.key()
-      walk = index.under(key).from((key, since)).before(until.map(time => (key, time)))
-      read_first(walk.before(last.map(id => (key, id.1, id.0))).reversed(), count)
-    }
-    (:past, some(channel)) => {
-      walk = rows.all().under(channel).from((channel, since))
-      read_first(walk.before(until.map(time => (channel, time))).before(last).reversed(), count)
-    }
+    (:current, _) => read_unclosed(openings, query, count)
+    (:past, none) => read_latest(openings, query, now, count)
+    (:past, some(channel)) => read_latest_on(channel, openings, query, count)
   }
+}
+
+fn read_unclosed(openings: Openings, query: Query, count: Size) -> List<(Id, Opening)> {
+  claim every (id, opening) in result { openings.rows.row(id) == opening }
+
+  key = Pattern { ..query.pattern, from: none }.key()
+  from: Text = query.pattern.from else ""
+  walk = openings.rows.all_by(it => it.unclosed).with_prefix((key, from))
+  read_first(walk.after(query.last_id().map(id => (key, id.0, id.1))), count)
+}
+
+fn read_latest(openings: Openings, query: Query, now: Moment, count: Size) -> List<(Id, Opening)> {
+  claim every (id, opening) in result { openings.rows.row(id) == opening }
+
+  // Usually every past opening has been closed, so there's no need to look at current ones.
+  rows = openings.rows
+  is_closing_late = not read_first(rows.all_by(it => it.ends.index).through(now), 1).is_empty()
+  index = if is_closing_late {
+    rows.all_by(it => it.first_heard)
+  } else {
+    rows.all_by(it => it.closed)
+  }
+
+  key = query.pattern.key()
+  Window { since, until } = query.window
+  walk = index.under(key).from((key, since)).before(until.map(time => (key, time)))
+  read_first(walk.before(query.last_id().map(id => (key, id.1, id.0))).reversed(), count)
+}
+
+fn read_latest_on(
+  channel: Channel,
+  openings: Openings,
+  query: Query,
+  count: Size,
+) -> List<(Id, Opening)> {
+  claim every (id, opening) in result { openings.rows.row(id) == opening }
+
+  Window { since, until } = query.window
+  walk = openings.rows.all()
+    .under(channel)
+    .from((channel, since))
+    .before(until.map(time => (channel, time)))
+  read_first(walk.before(query.last_id()).reversed(), count)
 }
 
 fn read_first<O: store.Order<Id, Opening, store.OnDisk>>(

@@ -15,6 +15,37 @@ pub data Total {
 
 pub fn Total.seconds(self) -> Int { @hours.sum() }
 
+type Row = (Id, Opening)
+
+// Whether it's the total of just these openings, in this order.
+spec fn Total.is_of(self, rows: [Row]) -> Bool {
+  @openings == rows.size
+    and @reports == rows.sum(row => row.1.reports)
+    and @hours.sum() == rows.sum(row => length(row))
+    and every hour in 0..24 { @hours[hour] == rows.sum(row => seconds_in(row, hour)) }
+    and match @longest {
+      none => rows.is_empty()
+      some(best) => any at in 0..rows.size { rows[at] == best and is_first_longest(rows, at) }
+    }
+}
+
+spec fn length(row: Row) -> Int { row.1.last_heard - row.0.1 }
+
+spec fn seconds_in(row: Row, hour: Hour) -> Int {
+  seconds_before(row.1.last_heard, hour) - seconds_before(row.0.1, hour)
+}
+
+spec fn is_first_longest(rows: [Row], at: Int) -> Bool {
+  0 <= at < rows.size and every i in 0..rows.size {
+    if i < at { length(rows[i]) < length(rows[at]) } else { length(rows[i]) <= length(rows[at]) }
+  }
+}
+
+// The openings that earlier requests added.
+spec data Counted { rows: List<Row> }
+
+pub proof fn new_total_is_of_nothing() { claim Total {}.is_of([]) }
+
 type Hour = Int where 0 <= it < 24
 
 // How many of the seconds from 1970 until `time` fell in this hour of the day.
@@ -22,11 +53,34 @@ fn seconds_before(time: Second, hour: Hour) -> Int {
   time / 86_400 * 3_600 + (time % 86_400 - hour * 3_600).clamp(0, 3_600)
 }
 
+// The same for the first `count` hours of the day together.
+spec fn in_early_hours(time: Second, count: Int) -> Int {
+  time / 86_400 * 3_600 * count + min(time % 86_400, count * 3_600)
+}
+
+// So an opening's share of an hour is how many of its seconds the clock showed that hour in.
+pub proof fn each_second_counts_in_its_own_hour(time: Second, next: Second, hour: Hour) {
+  require next == time + 1
+  claim seconds_before(next, hour) - seconds_before(time, hour)
+    == if time / 3_600 % 24 == hour { 1 } else { 0 }
+}
+
 // Of the openings that lasted longest, it keeps the one that was added first.
 pub fn Total.add(edit self, id: Id, opening: Opening) {
+  claim every counted: Counted {
+    if (old self).is_of(counted.rows) { @is_of(counted.rows + [(id, opening)]) }
+  }
+
   @openings += 1
   @reports += opening.reports
   for hour in 0..24 {
+    invariant @hours.sum()
+      == (old @hours).sum() + in_early_hours(opening.last_heard, hour) - in_early_hours(id.1, hour)
+    invariant every other in 0..24 {
+      @hours[other]
+        == (old @hours)[other] + if other < hour { seconds_in((id, opening), other) } else { 0 }
+    }
+
     @hours[hour] += seconds_before(opening.last_heard, hour) - seconds_before(id.1, hour)
   }
 
@@ -45,13 +99,26 @@ pub fn answer(
   claim never uses store.DiskReads except [queries.find]
   claim queries.find.calls.size <= 1
 
+  // What it adds is a page of this query's list.
+  claim before queries.find(from, asked, at, _, _) {
+    identical(from, openings) and asked == Query { ..query, cursor: asked.cursor } and at == now
+  }
+
+  claim before Total.plus(_, rows) {
+    any queries.find(_, _, _, _, _) returned page { rows == page.items }
+  }
+
   (earlier, rest) = resume(query) else (Total {}, Query { ..query, cursor: "" })
   page = queries.find(openings, rest, now, reach, size: reach)
   total = earlier.plus(page.items)
   if page.next is some(next) { "MORE {total.cursor(next)}\n" } else { total.reply() }
 }
 
-fn Total.plus(take self, rows: [(Id, Opening)]) -> Total {
+fn Total.plus(take self, rows: [Row]) -> Total {
+  claim every counted: Counted {
+    if (old self).is_of(counted.rows) { result.is_of(counted.rows + rows) }
+  }
+
   for (id, opening) in rows { @add(id, opening) }
   self
 }
