@@ -36,7 +36,7 @@ None.
 - A datagram that's over 1,200 bytes, isn't a request, or is shorter than its refusal gets no reply.
 - Past openings that began in the same second are listed in reverse order of path and band.
 - If the clock is set back, an opening that was closed stays past, and a report is still refused as `old` if it's no later than one that was forgotten.
-- A page ends early once it has looked through 100 openings. It passes over those that haven't begun or are waiting to be closed, and `PAST` passes over current ones while any are waiting.
+- A page ends early once it has looked through 100 openings. It passes over those that haven't begun or are waiting to be closed, and `PAST` passes over the current ones that match, if it names a square or a band or while any are waiting.
 - Once closing has caught up, openings of other paths, bands and times add no requests to a query, for any mix of stars and window. A total takes at most one request, plus one for each full hundred of matching openings, current ones included.
 - A cursor that's unknown, damaged or from a different query starts from the beginning. Two spellings of one query share their cursors. An opening that's revised between two pages may be on both or neither.
 - A window's times may be before 1970, though a report's may not. Their fractions of a second are dropped before they're compared.

@@ -53,7 +53,7 @@ pub spec fn Reception.open_until(self) -> Int { @report.time + 2 * @beacon.cycle
 // look at any other. They end with the whole id, so that a page can begin after any opening.
 pub data OpeningIndexes {
   first_heard: store.Index<(Text, Second, Channel)>,
-  closed: store.Index<(Text, Second, Channel)>,  // the closed openings, in that same order
+  closed: store.Index<(Text, Second, Channel)>,  // the closed openings, just under three stars
   unclosed: store.Index<(Text, Channel, Second)>,
   ends: store.Due,
 }
@@ -66,10 +66,11 @@ pub OpeningIndexes is store.Indexes<Id, Opening> {
     from_anywhere: [Text; 4] = ["* * *", "* {to} *", "* * {band}", "* {to} {band}"]
     for key in from_anywhere[..] + ["{from} * *", "{from} {to} *", "{from} * {band}"] {
       @first_heard.add((key, id.1, id.0))
-      if opening.is_closed { @closed.add((key, id.1, id.0)) }
     }
 
-    if not opening.is_closed {
+    if opening.is_closed {
+      @closed.add(("* * *", id.1, id.0))
+    } else {
       for key in from_anywhere { @unclosed.add((key, id.0, id.1)) }
       @ends.add(Moment.from_seconds(opening.open_until + 1))
     }

@@ -128,13 +128,14 @@ fn read_unclosed(openings: Openings, query: Query, count: Size) -> List<(Id, Ope
 fn read_latest(openings: Openings, query: Query, now: Moment, count: Size) -> List<(Id, Opening)> {
   claim every (id, opening) in result { openings.rows.row(id) == opening }
 
-  // Usually every past opening has been closed, so there's no need to look at current ones.
+  // Usually every past opening has been closed, so the full list needn't look at current ones.
   rows = openings.rows
-  is_closing_late = not read_first(rows.all_by(it => it.ends.index).through(now), 1).is_empty()
-  index = if is_closing_late {
-    rows.all_by(it => it.first_heard)
-  } else {
+  can_skip_unclosed = query.pattern == Pattern {}
+    and read_first(rows.all_by(it => it.ends.index).through(now), 1).is_empty()
+  index = if can_skip_unclosed {
     rows.all_by(it => it.closed)
+  } else {
+    rows.all_by(it => it.first_heard)
   }
 
   key = query.pattern.key()

@@ -62,8 +62,12 @@ test "a page looks through a hundred openings at most, and the next goes on from
 test "once the past openings are closed, current ones don't shorten a page of them" {
   var openings = openings_of(crowd(1_030) + [("IO91", 800)])
   _ = openings.close(("FN31 IO91 20m", 800), Moment.from_seconds(1_100))
-  pattern = each(Pattern {}, Pattern { from: "FN31" }, Pattern { band: "20m" })
-  expect page_sizes(openings, Query { tense: :past, pattern }, 1_100) == [1]
+  expect page_sizes(openings, Query { tense: :past }, 1_100) == [1]
+
+  // A narrowed list passes over the current ones that match it, and no others.
+  expect page_sizes(openings, Query { tense: :past, pattern: Pattern { to: "IO91" } }, 1_100) == [1]
+  expect page_sizes(openings, Query { tense: :past, pattern: Pattern { band: "20m" } }, 1_100)
+    == [0, 0, 1]
 }
 
 fn Openings.close_due(edit self, now: Int) {
@@ -98,8 +102,8 @@ test "a query doesn't look at the openings of other paths and bands" {
   stars = query.pattern.key().count("*")
   seen = candidates(openings, query, Moment.from_seconds(1_000), 101)
 
-  // One channel's past openings are read from the table, where its current one is too.
-  expect seen.size == if stars == 0 and query.tense is :past { 2 } else { 3.pow(stars) }
+  // A narrowed list of past openings also passes over the current one on each channel.
+  expect seen.size == 3.pow(stars) * if stars < 3 and query.tense is :past { 2 } else { 1 }
   expect seen.all(((id, _)) => query.pattern.matches(id.0))
 }
 
