@@ -68,8 +68,12 @@ fn main() {
   network = beacons.load(options.beacons.path())
   settings = talk.Settings { network, per_minute: options.per_minute }
   data: Path = options.data?.path() else "data"
+
+  // One report of a slow beacon can join a week of a quick one's openings. That's some 200,000 at
+  // most, whose index keys are more than the store's usual limit.
+  store_options = saved_state.Options { max_change_bytes: system.no_limit }
   with Log = logging.JsonLogger.new() {
-    with saved_state.Store = saved_state_disk.open_in(database, data) {
+    with saved_state.Store = saved_state_disk.open_in(database, data, store_options) {
       database.upkeep().run(() => run(options.listen, settings))
     }
   }
