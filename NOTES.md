@@ -24,7 +24,7 @@ None.
 - Two listeners in one square aren't told apart. If IO91aa and IO91xx give the same beacon, second and signal, the later report is a duplicate.
 - Anyone who can reach the port is believed. There's no sign-in, and the quota goes by the sender's address, which can be forged.
 - The quota is 60,000 requests a minute, unless `--per-minute` changes it. That leaves room for a busy relay, though it lets one address fill the disk in time or keep the server's core busy.
-- Beacons in one square and on one band may have very different cycles. One report of the slow one joins all the quick one's openings that it spans, even if that holds up other reports for some seconds.
+- Beacons in one square and on one band may have very different cycles. One report of the slow one joins all the quick one's openings that it spans, even if that holds up other reports. With cycles of a second and a year, it can take about 10 seconds and a gigabyte of memory.
 - A duplicate has the same listener's square, beacon, band, second and signal, whoever sends it. A report that differs only in its signal is a new one, though it lengthens nothing.
 - In a request, upper and lower case are alike in squares, beacons and bands, and a six-character locator stands for its square. A fraction of a second is dropped, and a leap second counts as the second after it.
 - In the list of beacons, names and squares have to be in upper case, bands in lower case, and squares four characters long.
