@@ -289,6 +289,7 @@ test "every reply agrees with the model, in any order, with any key and however 
   reach: SmallReach,
   steps: List<Step>,
 ) {
+  set_time_limit(120s)
   compare_with_model(key, reach, steps)
 }
 

@@ -1,4 +1,3 @@
-import arrays
 import ./beacons { Beacon }
 import ./pattern { Pattern }
 import ./protocol
@@ -113,15 +112,15 @@ test "a cursor brings back the total that it was made from" (
   hours: [Sum; 24],
   longest: (Second, Opening)?,
 ) {
-  total = Total {
+  var total = Total {
     openings: count,
     reports,
-    hours: arrays.map(hours, it => Int(it)),
     longest: longest.map(
       ((first, it)) => (("JO62 IO91 1.25m", first), Opening { ..it, is_closed: false })
     ),
   }
 
+  for hour, seconds in hours { total.hours[hour] = seconds }
   expect resume(Query { ..all_past, cursor: total.cursor(next_page) })
     == (total, Query { ..all_past, cursor: next_page })
 }
