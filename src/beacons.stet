@@ -7,7 +7,15 @@ import ./report { Band, BeaconName, Report, Square }
 // In seconds, up to a year.
 pub type Cycle = Int where 1 <= it <= 366 * 86_400
 
-pub data Beacon is Json { name: BeaconName, square: Square, band: Band, cycle_seconds: Cycle }
+pub type FormerNames = List<BeaconName> where it.size <= 8, "must have eight names at most"
+
+pub data Beacon is Json {
+  name: BeaconName,
+  former_names: FormerNames = [],
+  square: Square,
+  band: Band,
+  cycle_seconds: Cycle,
+}
 
 pub type Beacons = Map<BeaconName, Beacon>
 

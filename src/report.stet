@@ -42,5 +42,8 @@ pub fn parse_time(word: Str) -> Second? { Second.of(try parse_any_time(word)) }
 
 pub fn parse_signal(word: Str) -> Decibels? { Decibels.of(try word.to_int()) }
 
+// The same reception, with its beacon called by this name.
+pub fn Report.under(self, name: BeaconName) -> Report { Report { ..self, beacon: name } }
+
 // No part has a space in it, so different reports have different contents.
 pub fn Report.contents(self) -> Text { "{@listener} {@beacon} {@band} {@time} {@signal}" }

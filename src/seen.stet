@@ -87,6 +87,12 @@ pub fn Seen.is_too_old(self, time: Second, now: Moment) -> Bool {
   time < now.seconds() - memory_span or time <= @forgotten_through
 }
 
+pub fn Seen.remembers(self, report: Report) -> Bool {
+  claim result == @has(report)
+
+  @buckets.get(@bucket_key(report)) is some(bucket) and bucket.reports.has(report)
+}
+
 // Returns false, and changes nothing, if the report is a duplicate.
 pub fn Seen.add(edit self, report: Report) -> Bool {
   claim result == not (old self).has(report)

@@ -40,7 +40,8 @@ test "a report whose hash collides with another's isn't dropped" {
   var seen = seen_with_key(1)
   other = Report { ..heard, signal: 3 }
   seen.buckets.put(seen.bucket_key(heard), Bucket { reports: [other] })
-  expect seen.add(heard)
+  expect not seen.remembers(heard)
+  expect seen.add(heard) and seen.remembers(heard)
   expect seen.buckets.get(seen.bucket_key(heard))?.reports == [other, heard]
 }
 

@@ -86,15 +86,19 @@ const clock_tolerance = 60
 
 pub type Outcome = accepted(openings.Change) | duplicate
 
+// The report should give the beacon's present name, which it's then stored under.
 pub fn State.record(edit self, report: Report, beacon: Beacon, now: Moment) -> Outcome
     fails Refusal {
+  spec was_stored = (old @seen).has(report)
+    or any name in beacon.former_names { (old @seen).has(report.under(name)) }
+  claim if succeeds { (result is :duplicate) == was_stored }
   claim if succeeds {
-    (result is :duplicate) == (old @seen).has(report) and @seen.has(report)
+    @seen.has(report) or any name in beacon.former_names { @seen.has(report.under(name)) }
   }
 
   claim if (old @seen).keeps_out(report) { fails or result is :duplicate }
   claim if -7 * 86_400 <= report.time - now.seconds() <= 60 and not (old @seen).keeps_out(report) {
-    succeeds and result is :accepted(_)
+    succeeds and (result is :accepted(_) or was_stored)
   }
 
   // It's refused for just these reasons.
@@ -127,6 +131,9 @@ pub fn State.record(edit self, report: Report, beacon: Beacon, now: Moment) -> O
 
   if report.time > now.seconds() + clock_tolerance { fail :future }
   if @seen.is_too_old(report.time, now) { fail :old }
+
+  // A copy that came before the beacon was renamed is stored under the name that it had then.
+  if beacon.former_names.any(name => @seen.remembers(report.under(name))) { return :duplicate }
   if not @seen.add(report) { return :duplicate }
   :accepted(@openings.add(report, beacon))
 }

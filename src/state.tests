@@ -2,7 +2,7 @@
 import time
 import ./pattern { Pattern }
 import ./queries { Query, Reach, Tense, Window }
-import ./report { Decibels, Square }
+import ./report { BeaconName, Decibels, Square }
 import ./totals
 
 // The first two share a path and a band.
@@ -15,6 +15,7 @@ const network = [
 
 const week = 7 * 24 * 60 * 60
 
+// Its beacon is one of `network`, whatever that has been renamed to.
 data Reception { beacon: Beacon, listener: Square, time: Second, signal: Decibels }
 
 fn Reception.channel(self) -> Text { [@beacon.square[..], @listener, @beacon.band].join(" ") }
@@ -40,6 +41,16 @@ type Model {
   forgotten: List<Reception> = [],
   window: Window = Window { since: 1_003, until: 1_020 },  // The past is asked about in this too.
   closed: List<Run> = [],  // These stay past if the clock is set back, until a report revises them.
+  renamed: List<Beacon> = [],  // This has a beacon once for each time that it was renamed.
+}
+
+// Returns the beacon's entry in the list as it is now. The ninth renaming brings its first name
+// back.
+fn Model.entry_of(self, beacon: Beacon) -> Beacon {
+  renamings = @renamed.count(it => it == beacon)
+  names = List.filled_by(min(renamings + 1, 9), n => BeaconName("{beacon.name}-{n}"))
+  name = names[renamings % 9]
+  Beacon { ..beacon, name, former_names: names.filter(it => it != name) }
 }
 
 fn Model.runs(self) -> List<Run> {
@@ -200,8 +211,9 @@ fn State.expect_list(self, query: Query, now: Int, reach: Reach, runs: [Run]) {
 
 fn State.expect_verdict(edit self, edit model: Model, reception: Reception) {
   Reception { beacon, listener, time: second, signal } = reception
-  heard = Report { listener, beacon: beacon.name, band: beacon.band, time: second, signal }
-  expect @verdict(heard, beacon, Moment.from_seconds(model.now)) == model.hear(reception)
+  entry = model.entry_of(beacon)
+  heard = Report { listener, beacon: entry.name, band: beacon.band, time: second, signal }
+  expect @verdict(heard, entry, Moment.from_seconds(model.now)) == model.hear(reception)
 }
 
 fn State.close_due(edit self, now: Moment) {
@@ -233,6 +245,7 @@ type Step =
   | repeat(Offset)
   | crowd(Offset)  // This and the next make more openings than fit on a page.
   | flicker
+  | rename(BeaconIndex)
   | tick
   | set_clock(Era, Offset)
   | set_window(Offset, Offset?)
@@ -263,6 +276,7 @@ fn compare_with_model(key: HashKey, reach: SmallReach, steps: [Step]) {
   for step in steps {
     for reception in receptions_in(step, model) { state.expect_verdict(edit model, reception) }
     match step {
+      :rename(at) => model.renamed.push(network[at])
       :tick => model.now += 3
       :set_clock(era, offset) => model.now = era.start + offset
       :set_window(offset, span) => model.window = Window {
@@ -305,4 +319,16 @@ test "replies agree with the model at each second in which some reports are forg
     :flicker,
     :crowd(11),
   ])
+}
+
+test "replies agree with the model while a beacon goes through nine names, and back to its first" {
+  var steps = List<Step>()
+  for n in 0..=10 {
+    steps.push(:hear(0, false, n, false))
+    steps.push(:rename(0))
+    for earlier in 0..=n { steps.push(:repeat(earlier)) }
+    steps.push(:hear(1, false, n, false))  // This differs from the first only in its beacon.
+  }
+
+  compare_with_model([7; 16], 3, steps)
 }
