@@ -17,26 +17,36 @@ pub data Beacon is Json {
   cycle_seconds: Cycle,
 }
 
+pub fn Beacon.names(self) -> List<BeaconName> { [@name] + @former_names }
+
+// Each beacon is here under all of its names.
 pub type Beacons = Map<BeaconName, Beacon>
 
 pub fn load(file: Path) -> Beacons { by_name(settings.json_file<List<Beacon>>(file)) }
 
 fn by_name(list: [Beacon]) -> Beacons {
   claim if succeeds {
-    every beacon in list { result.get(beacon.name) == beacon }
+    every beacon in list {
+      result.get(beacon.name) == beacon
+        and every name in beacon.former_names { result.get(name) == beacon }
+    }
   }
 
   claim if succeeds {
-    every name, beacon in result { name == beacon.name and list.has(beacon) }
+    every name, beacon in result {
+      (name == beacon.name or beacon.former_names.has(name)) and list.has(beacon)
+    }
   }
 
   var beacons = Beacons()
   for beacon in list {
-    if beacons.has(beacon.name) {
-      fail settings.invalid("--beacons", "the beacon {beacon.name} is listed twice")
-    }
+    for name in beacon.names() {
+      if beacons.has(name) {
+        fail settings.invalid("--beacons", "the beacon {name} is listed twice")
+      }
 
-    beacons[beacon.name] = beacon
+      beacons[name] = beacon
+    }
   }
 
   beacons

@@ -5,7 +5,7 @@ import tasks
 import server/store
 import server/scenarios {
   becomes_true, checkpoint, day, host, kill, main_host, move_clock, power_loss, send_sigterm,
-  set_disk_fault, start, start_command, udp_connect_to, wait, write_bytes,
+  set_disk_fault, start, start_command, udp_connect_to, wait, write_bytes, write_file,
 }
 
 with scenarios
@@ -494,18 +494,144 @@ test "a report has to name a listed beacon, on that beacon's band" {
   })
 }
 
-test "the server doesn't start with a bad list of beacons" {
-  (list, complaint) = each(
-    (beacon_list.replace("BRAVO", "ALPHA"), "ALPHA is listed twice"),
-    (beacon_list.replace("FN31", "ZZ31"), "must be a grid square"),
-    (beacon_list.replace("180", "0"), "cycle_seconds"),
-  )
+fn expect_no_start(list: Str, complaint: Str) {
   scenarios.run(main, autostart: false, files: [("beacons.json", list)], () => {
     since = checkpoint()
     command = start_command("--listen 127.0.0.1:8090 --beacons beacons.json")
     expect command.wait_for_exit(1s) == 2
     expect since.was_logged(complaint)
   })
+}
+
+test "the server doesn't start with a bad list of beacons" {
+  (list, complaint) = each(
+    (beacon_list.replace("BRAVO", "ALPHA"), "ALPHA is listed twice"),
+    (beacon_list.replace("FN31", "ZZ31"), "must be a grid square"),
+    (beacon_list.replace("180", "0"), "cycle_seconds"),
+  )
+  expect_no_start(list, complaint)
+}
+
+// Returns `hourly_beacons`, with this in place of A's name.
+fn with_a_named(name: Str, former_names: Str) -> Text {
+  hourly_beacons.replace(`"A"`, "\"{name}\", \"former_names\": {former_names}")
+}
+
+fn restart_with(list: Str) {
+  send_sigterm()
+  write_file("beacons.json", list)
+  start([])
+}
+
+// Reports that EM10 heard this name on 20m, on the day of `with_four_openings`.
+fn hear_name(name: Str, time: Str, signal: Int, client: Str = "client") -> Text {
+  send("REPORT EM10 {name} 20m 2027-03-04T{time}Z {signal}", client)
+}
+
+test "a renamed beacon's reports are taken under its former names, until those are taken out" {
+  with_four_openings(() => {
+    expect hear_name("A", "10:00:00", -12) == "OK\n"
+    expect hear_name("D", "10:10:00", -1) == "ERR beacon\n"
+
+    saved = (ask("CURRENT"), ask("PAST"))
+    renamed = with_a_named("D", `["A", "A/B"]`)
+    restart_with(renamed)
+    expect (ask("CURRENT"), ask("PAST")) == saved
+    expect hear_name("D", "10:30:00", -5) == "OK\n" and hear_name("A", "11:00:00", -9) == "OK\n"
+    expect send("REPORT em10 a/b 20m 2027-03-04T11:45:00Z -7") == "OK\n"
+    opening = "OK 1\nFN31 EM10 20m 2027-03-04T10:00:00Z 2027-03-04T11:45:00Z 6300 4 -5\n"
+    expect ask("CURRENT * EM10 *") == opening
+
+    expect send("REPORT EM10 A 40m 2027-03-04T11:50:00Z -3") == "ERR band\n"
+    expect hear_name("E", "11:50:00", -3) == "ERR beacon\n"
+    expect hear_name("A", "12:05:00", -3) == "ERR future\n"
+
+    moved = renamed.replace(
+      `"FN31", "band": "20m", "cycle_seconds": 3600`,
+      `"QF56", "band": "20m", "cycle_seconds": 60`,
+    )
+    restart_with(moved)
+    expect send("REPORT EM11 A 20m 2027-03-04T11:00:00Z -6") == "OK\n"
+    expect send("REPORT EM11 A 20m 2027-03-04T11:02:01Z -8") == "OK\n"
+    expect ask("PAST * EM11 *") == """
+      OK 2
+      QF56 EM11 20m 2027-03-04T11:02:01Z 2027-03-04T11:02:01Z 0 1 -8
+      QF56 EM11 20m 2027-03-04T11:00:00Z 2027-03-04T11:00:00Z 0 1 -6
+
+      """
+
+    restart_with(moved.replace(`["A", "A/B"]`, "[]"))
+    expect hear_name("A", "11:55:00", -2) == "ERR beacon\n"
+    expect ask("CURRENT * EM10 *") == opening
+  })
+}
+
+test "a report from before a renaming is a duplicate under each name, even if the beacon moved" {
+  with_four_openings(() => {
+    expect hear_name("A", "08:00:00", -12) == "OK\n"
+    restart_with(with_a_named("D", `["A"]`))
+    expect hear_name(each("A", "D"), "08:30:00", -12) == "OK\n"
+    past = ask("PAST")
+
+    restart_with(with_a_named("E", `["D", "A"]`).replace("FN31", "QF56"))
+    since = checkpoint()
+    name = each("A", "D", "E")
+    for time in ["08:00:00", "08:30:00"] { expect hear_name(name, time, -12) == "DUPLICATE\n" }
+    expect since.log_lines().count(it => it.contains(`"listener":"EM10","beacon":"E"`)) == 2
+    expect ask("PAST") == past
+
+    expect hear_name(name, "08:00:00", -11) == "OK\n" and hear_name("C", "08:00:00", -12) == "OK\n"
+  })
+}
+
+test "a report that gave a former name is still known once that name is taken out" {
+  with_four_openings(() => {
+    restart_with(with_a_named("D", `["A"]`))
+    expect hear_name("A", "11:00:00", -9) == "OK\n"
+    restart_with(with_a_named("D", "[]"))
+    expect hear_name("D", "11:00:00", -9) == "DUPLICATE\n"
+  })
+}
+
+test "of the copies that arrive at once under different names, just one is accepted" {
+  list = beacon_list.replace(`"ALPHA"`, `"DELTA", "former_names": ["ALPHA", "A/B"]`)
+  scenarios.run(main, settings: arguments, files: [("beacons.json", list)], () => {
+    replies = simulate(only: [], () => tasks.map(["DELTA", "ALPHA", "A/B"], name => {
+      send("REPORT IO91 {name} 20m 2027-03-01T09:00:00Z -12", "relay-{name}")
+    }))
+
+    expect replies.sorted() == ["DUPLICATE\n", "DUPLICATE\n", "OK\n"]
+    expect ask("CURRENT")
+      == "OK 1\nFN31 IO91 20m 2027-03-01T09:00:00Z 2027-03-01T09:00:00Z 0 1 -12\n"
+  })
+}
+
+const eight_names = `["N1", "N2", "N3", "N4", "N5", "N6", "N7", "N8"]`
+
+test "a beacon may have eight former names" {
+  with_four_openings(() => {
+    restart_with(with_a_named("D", eight_names))
+    expect hear_name("N8", "11:00:00", -9) == "OK\n"
+  })
+}
+
+test "the server doesn't start with bad former names" {
+  (list, complaint) = each(
+    (with_a_named("D", `["B"]`), "beacon B is listed twice"),
+    (with_a_named("D", `["D"]`), "beacon D is listed twice"),
+    (with_a_named("D", `["A", "A"]`), "beacon A is listed twice"),
+    (
+      with_a_named("D", `["A"]`).replace(`"C"`, `"C", "former_names": ["A"]`),
+      "beacon A is listed twice",
+    ),
+    (hourly_beacons.replace(`"C"`, `"C", "former_names": ["B"]`), "beacon B is listed twice"),
+    (with_a_named("D", `["a"]`), "must be 1 to 32 of A-Z"),
+    (with_a_named("D", `[""]`), "must be 1 to 32 of A-Z"),
+    (with_a_named("D", eight_names.replace("]", `, "N9"]`)), "eight names at most"),
+    (with_a_named("D", `"A"`), "former_names"),
+    (with_a_named("D", "null"), "former_names"),
+  )
+  expect_no_start(list, complaint)
 }
 
 test "a reply goes only to a request, and only if it's no longer" {

@@ -89,9 +89,12 @@ fn reply_to(settings: Settings, datagram: Datagram) -> Text? {
 
 // Returns the reply, once the report is on disk.
 fn record(network: Beacons, report: Report) -> Text {
-  // What's recorded is this report, with the listed beacon that it names.
+  // What's recorded is this report, with the listed beacon that it names. It's under that beacon's
+  // present name, so which name it gave can make no difference.
   claim before State.record(_, heard, beacon, _) {
-    heard == report and network.get(report.beacon) == beacon and beacon.band == report.band
+    heard == Report { ..report, beacon: beacon.name }
+      and network.get(report.beacon) == beacon
+      and beacon.band == report.band
   }
 
   // A report of a listed beacon is put to the store, and the reply says what was saved.
@@ -109,11 +112,12 @@ fn record(network: Beacons, report: Report) -> Text {
   claim if saved_state.Database.change returned _ { succeeds }
 
   beacon = beacons.sender_of(network, report)
+  renamed = report.under(beacon.name)
   outcome = database.change(rules.no_caller(), (state, tx) => {
     claim before State.record(_, _, _, now) { now == old tx.now }
     claim if fails { State.record failed _ }
 
-    recorded = state.record(report, beacon, tx.now)
+    recorded = state.record(renamed, beacon, tx.now)
     if recorded is :accepted(change) { events.log_change(edit tx, change) }
     recorded
   })
@@ -121,7 +125,7 @@ fn record(network: Beacons, report: Report) -> Text {
   match outcome {
     :accepted(_) => "OK\n"
     :duplicate => {
-      events.log_duplicate(report)
+      events.log_duplicate(renamed)
       "DUPLICATE\n"
     }
   }
