@@ -38,9 +38,37 @@ fn by_name(list: [Beacon]) -> Beacons {
     }
   }
 
+  // No two entries share a name, so a report is never taken for another beacon's.
+  claim if succeeds {
+    every i in 0..list.size {
+      every j in 0..i {
+        every name in list[i].names() { not list[j].names().has(name) }
+      }
+    }
+  }
+
   var beacons = Beacons()
-  for beacon in list {
-    for name in beacon.names() {
+  for done, beacon in list {
+    invariant every earlier in list[..done] {
+      every name in earlier.names() { beacons.get(name) == earlier }
+    }
+
+    invariant every i in 0..done {
+      every j in 0..i {
+        every name in list[i].names() { not list[j].names().has(name) }
+      }
+    }
+
+    names = beacon.names()
+    for at, name in names {
+      invariant every earlier in list[..done] {
+        every taken in earlier.names() {
+          beacons.get(taken) == earlier and not names[..at].has(taken)
+        }
+      }
+
+      invariant every added in names[..at] { beacons.get(added) == beacon }
+
       if beacons.has(name) {
         fail settings.invalid("--beacons", "the beacon {name} is listed twice")
       }

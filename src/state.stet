@@ -97,6 +97,12 @@ pub fn State.record(edit self, report: Report, beacon: Beacon, now: Moment) -> O
   }
 
   claim if (old @seen).keeps_out(report) { fails or result is :duplicate }
+
+  // Renaming doesn't get a report counted twice, even one that has been forgotten.
+  claim every name in beacon.former_names {
+    if (old @seen).keeps_out(Report { ..report, beacon: name }) { fails or result is :duplicate }
+  }
+
   claim if -7 * 86_400 <= report.time - now.seconds() <= 60 and not (old @seen).keeps_out(report) {
     succeeds and (result is :accepted(_) or was_stored)
   }
