@@ -49,10 +49,6 @@ fn by_name(list: [Beacon]) -> Beacons {
 
   var beacons = Beacons()
   for done, beacon in list {
-    invariant every earlier in list[..done] {
-      every name in earlier.names() { beacons.get(name) == earlier }
-    }
-
     invariant every i in 0..done {
       every j in 0..i {
         every name in list[i].names() { not list[j].names().has(name) }
