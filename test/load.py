@@ -1,5 +1,6 @@
 #!/usr/bin/env python3
-"""Runs the built server on real sockets: many reports, a kill, every page and the largest datagram.
+"""Runs the built server on real sockets: many reports, a kill, a renaming, every page and the
+largest datagram.
 
 For a longer run, pass the number of listeners, up to 32400.
 """
@@ -22,12 +23,17 @@ SQUARES = [f"{a}{b}{n:02}" for a in FIELDS for b in FIELDS for n in range(100)][
 PAST = [NOW - 86400 + 7200 * i for i in range(5)]
 CURRENT = [NOW - 3600 * i for i in reversed(range(5))]
 
+# ALPHA is renamed to the first of these, and has the rest as the most former names it may.
+NAMES = [str(n) * 32 for n in range(8)] + ["ALPHA"]
+
 
 def stamp(seconds):
     return time.strftime("%Y-%m-%dT%H:%M:%SZ", time.gmtime(seconds))
 
 
-def start(log):
+def start(log, **names):
+    with open("beacons.json", "w") as file:
+        json.dump([{**names, "square": "FN31", "band": "20m", "cycle_seconds": 3600}], file)
     flags = ["--listen", f"127.0.0.1:{PORT}", "--beacons", "beacons.json", "--per-minute", "9999999"]
     server = subprocess.Popen([os.environ["PROGRAM"], *flags], stdout=subprocess.PIPE, stderr=log)
     assert server.stdout.readline().startswith(b"listening on"), "the server didn't start"
@@ -41,8 +47,12 @@ def connect():
     return client
 
 
-def send_reports(expected_reply):
-    reports = [f"REPORT {s} ALPHA 20m {stamp(t)} -9" for t in PAST + CURRENT for s in SQUARES]
+def send_reports(expected_reply, names=("ALPHA",)):
+    reports = [
+        f"REPORT {square} {names[n % len(names)]} 20m {stamp(t)} -9"
+        for t in PAST + CURRENT
+        for n, square in enumerate(SQUARES)
+    ]
     began = time.monotonic()
     with connect() as client:
         for at in range(0, len(reports), IN_FLIGHT):
@@ -84,17 +94,18 @@ def check_data_is_private():
 
 os.umask(0)  # So only the server's own choice of modes can keep its data private.
 
-with open("beacons.json", "w") as file:
-    json.dump([{"name": "ALPHA", "square": "FN31", "band": "20m", "cycle_seconds": 3600}], file)
-
 with open("server.log", "w") as log:
-    server = start(log)
+    server = start(log, name="ALPHA")
     try:
         send_reports(b"OK\n")
         server.kill()
         server.wait()
-        server = start(log)
+        server = start(log, name="ALPHA")
         send_reports(b"DUPLICATE\n")
+        server.kill()
+        server.wait()
+        server = start(log, name=NAMES[0], former_names=NAMES[1:])
+        send_reports(b"DUPLICATE\n", NAMES)
         check_openings("CURRENT", CURRENT)
         check_openings("PAST", PAST)
         check_largest_datagram()
