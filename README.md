@@ -72,24 +72,25 @@ A request adds up a hundred openings at most. If there may be more, the reply is
 A refusal is `ERR` and one word. `syntax`, `square`, `beacon`, `band`, `time` and `signal` name what's wrong with the request. `future` is a report that's over a minute ahead, `old` is one that's over a week old, and `pad` is a query that's too short. After `busy` (over the quota) or `down` (the disk failed), try again later.
 
 ## What's proved
-The proofs trust the library that stores the data. Those about saved data hold for every change that the server makes, starting from an empty folder.
-- **Duplicates.** A report is dropped as a duplicate only if that very report is already stored, under one of its beacon's names, so a hash collision loses nothing. A report that was accepted is never accepted again, even once it's forgotten, so long as the name that its beacon had then is still one of that beacon's names. No opening is made, lengthened or reopened unless the same change stores a new report that's inside it.
-- **Openings.** Those on one path and band never overlap. An accepted report is inside exactly one opening on its own path and band, and stays so. An opening is due to end just when each of its reports has been followed by two cycles of its beacon, and it never spans a longer silence.
-- **Figures.** A saved opening's first and last heard are the times of the earliest and latest accepted reports in it. Its count is how many it has, and its best signal is the best of theirs. Writing those in a reply, with how long it lasted, is only tested.
-- **Accepting.** A report is recorded with the listed beacon that it names, and `OK` or `DUPLICATE` is the answer only once the store has confirmed the change. Unless the store fails, a new report of a listed beacon and band is accepted if it's from the last week or the coming minute, and later than all that were forgotten. That last condition can only matter if the clock is set back, as reports aren't forgotten early (see below). The proof begins after the request has been read and the quota has let it in, and ends when the answer is chosen.
-- **Former names.** In a list that's accepted, each present or former name leads to its own entry, no two entries share a name, and no other name leads anywhere. The same report and the same beacon are put to the store whichever of its names a report gives. That a good list is accepted, and that one is refused for a ninth former name or a name that's twice in one entry, are only tested.
-- **Queries.** An opening that a query finds is a saved one, on a path and band that were asked for, and first heard inside the window. It's current only from its first report until it's due to end, and past only if it's overdue or closed. Looking up a page reads 202 openings at most, however many are saved. That a list has all of them, in order, is only tested, and so are how long a query takes and how many requests it needs.
-- **Totals.** A request looks up one page at most, and of its own query's list. Adding a page to a total is exact: the count, the reports, each hour's seconds and the longest are then those of the earlier openings and the page's, with a tie going to the first, and the hours add up to how long they all lasted. That the pages together are the whole list, carrying a total in a cursor, and writing it in a reply are only tested.
-- **The hash key.** It's the 16 bytes that the system's random source gave, and it never changes. Whether a report is accepted, dropped or refused doesn't depend on it. That it stays out of the log and of the rest of a reply is only tested, and how long a reply takes isn't covered.
-- **The quota.** Checking a request spends one from the allowance that's named after its sender's address. That every request is checked, that addresses get different names, and the counting itself are only tested.
+The proofs trust the library that stores the data. Those about saved data hold for every change that the server makes, starting from an empty folder. They cover the steps below, and not a request's whole way through the server: **reading a request, passing it to the right step just once, and writing the reply are only tested.**
+- **Duplicates.** A report is dropped as a duplicate only if the same report is already stored under one of its beacon's names, so a hash collision loses nothing. An accepted report is never accepted again, even once it's forgotten. Both rules go by name, so they don't protect you if you take a name out, or give it to another beacon, too soon after a renaming. Only a new report can make, lengthen or reopen an opening, and it's then inside that opening.
+- **Openings.** Those on one path and band never overlap. An accepted report is inside exactly one opening on its own path and band, and stays so. An opening is due to end once two cycles have passed since each of its reports, going by that report's beacon. It never spans a longer silence.
+- **Figures.** A saved opening's first and last heard are the times of the earliest and latest accepted reports in it. Its count is how many it has, and its best signal is the best of theirs. Working out how long it lasted, for a reply, is only tested.
+- **Accepting.** A report is recorded with the listed beacon that it names, and the answer is `OK` or `DUPLICATE` only once the store has confirmed it. A new report of a listed beacon and band is accepted if it's from the last week or the coming minute. The exceptions are a sender who's over the quota, a failure of the store, and a clock that was set back to a time whose reports have been forgotten.
+- **Former names.** If the server accepts a list of beacons, no two beacons share a name. Each present or former name stands for the beacon that lists it, and no other name stands for any. A report is recorded in the same way whichever of its beacon's names it gives. It's only tested that a good list is accepted, and that a ninth former name, or a name that's twice in one entry, is refused.
+- **Queries.** Looking up a page finds only saved openings that match the path, band and window that it's given. An opening is found as current only from its first report until it's due to end, and as past only if it's overdue or closed. It's only tested that a list has every match, in order, and how many requests it takes.
+- **A query's cost.** Looking up a page asks for 202 openings at most, however many are saved. It's only tested that fetching those doesn't read the rest, and so that a query stays quick.
+- **Totals.** A request looks up one page at most, from its own query's list. Adding that page to a total gives exactly the right count, reports, seconds for each hour and longest opening, and a tie goes to the first. The hours add up to how long the openings lasted. It's only tested that the pages make up the whole list, and that a cursor carries the total from one request to the next.
+- **The hash key.** A server that has no key takes 16 bytes from the system's random source, and a key never changes. Whether a report is accepted, dropped or refused doesn't depend on it. It's only tested that a new server begins without a key, and so gets a random one, and that the key stays out of the log and the rest of a reply. Nothing checks whether a reply's timing gives it away.
+- **The quota.** When a request is checked, it's counted once, against the allowance for its sender's address. It's only tested that every request is checked, that different addresses have different allowances, and that the counting is right.
 
 ## What's checked as it runs
 For each of these, it's proved that no code gets round the check.
 - An opening isn't closed before it's due. That's checked each time that one closes.
 - A report isn't forgotten until it's over a week old. That's checked each time that some are forgotten.
-- A reply is no longer than its request. That's checked on every reply. A datagram gets one reply at most, to its sender, and the server sends no other datagrams.
+- A reply is no longer than its request. That's checked on every reply. Handling a datagram sends one reply at most, to its sender, and the server sends no other datagrams.
 
 ## What's only tested
-Besides the parts that are named above: reading requests and the file of beacons, which hash is used, paging, closing and forgetting without delay, the log, keeping the data from other users, and surviving crashes and a failing disk.
+Besides the parts that are named above: reading the file of beacons, which hash is used, paging, closing and forgetting without delay, the log, keeping the data from other users, and surviving crashes and a failing disk.
 
 The tests compare every page of the lists, and every total, with a model of the spec, while reports come in any order and are forgotten, beacons are renamed and the clock is set back. They also simulate faults, and run the built server through a kill and a renaming, with an opening for every square, and with each mix of stars and window. slow/joined.py, which the gate doesn't run, has one report join a week of openings. The two simulations that check the openings at every step try only a sample of their faults, unless you give them longer with `stet test --for`.
