@@ -593,6 +593,52 @@ test "a report that gave a former name is still known once that name is taken ou
   })
 }
 
+// An entry of the list, on 20m and with a cycle of a minute.
+fn entry(name: Str, square: Str, former_names: Str = "[]") -> Text {
+  names = "\"name\": \"{name}\", \"former_names\": {former_names}"
+  "\{ {names}, \"square\": \"{square}\", \"band\": \"20m\", \"cycle_seconds\": 60 }"
+}
+
+// This scene begins just after 12:00 on 2027-03-04, with just this beacon and no openings.
+fn with_entry(listed: Str, scene: fn()) {
+  scenarios.run(main, settings: arguments, files: [("beacons.json", "[{listed}]")], () => {
+    move_clock(day * 3 + 3h)
+    scene()
+  })
+}
+
+fn hear_both_as(name: Str) -> List<Text> {
+  ["11:00:00Z -12", "11:01:00Z -7"].map(it => send("REPORT IO91 {name} 20m 2027-03-04T{it}"))
+}
+
+test "a report is a duplicate under any entry that shares a name with the one that it came under" {
+  with_entry(entry("D", "FN31", `["A"]`), () => {
+    expect send("REPORT IO91 A 20m 2027-03-04T11:00:00Z -12") == "OK\n"
+    expect send("REPORT IO91 D 20m 2027-03-04T11:01:00Z -7") == "OK\n"
+    past = "OK 1\nFN31 IO91 20m 2027-03-04T11:00:00Z 2027-03-04T11:01:00Z 60 2 -7\n"
+
+    restart_with("[{entry("A", "FN31")}]")
+    expect hear_both_as("A") == ["DUPLICATE\n", "DUPLICATE\n"]
+    expect hear_both_as("D") == ["ERR beacon\n", "ERR beacon\n"]
+    expect ask("PAST") == past
+
+    kill()
+    write_file("beacons.json", "[{entry("E", "QF56", `["A"]`)}]")
+    start([])
+    expect hear_both_as("E") == ["DUPLICATE\n", "DUPLICATE\n"]
+    expect ask("PAST") == past
+    expect send("REPORT IO91 E 20m 2027-03-04T11:01:00Z -8") == "OK\n"
+    expect ask("PAST QF56 * *")
+      == "OK 1\nQF56 IO91 20m 2027-03-04T11:01:00Z 2027-03-04T11:01:00Z 0 1 -8\n"
+
+    restart_with("[{entry("A", "FN31")}, {entry("F", "JO62")}]")
+    expect send("REPORT IO91 A 20m 2027-03-04T11:01:00Z -8") == "DUPLICATE\n"
+    expect send("REPORT IO91 F 20m 2027-03-04T11:00:00Z -12") == "OK\n"
+    expect ask("PAST JO62 * *")
+      == "OK 1\nJO62 IO91 20m 2027-03-04T11:00:00Z 2027-03-04T11:00:00Z 0 1 -12\n"
+  })
+}
+
 test "of the copies that arrive at once under different names, just one is accepted" {
   list = beacon_list.replace(`"ALPHA"`, `"DELTA", "former_names": ["ALPHA", "A/B"]`)
   scenarios.run(main, settings: arguments, files: [("beacons.json", list)], () => {
