@@ -19,6 +19,10 @@ pub data Beacon is Json {
 
 pub fn Beacon.names(self) -> List<BeaconName> { [@name] + @former_names }
 
+pub spec fn Beacon.goes_by(self, name: BeaconName) -> Bool {
+  name == @name or @former_names.has(name)
+}
+
 // Each beacon is here under all of its names.
 pub type Beacons = Map<BeaconName, Beacon>
 

@@ -5,7 +5,7 @@ import ./beacons { Beacon }
 import ./history { History }
 import ./openings { Openings }
 import ./refusal { Refusal }
-import ./report { Report, Second }
+import ./report { BeaconName, Report, Second }
 import ./seen { BucketKey, HashKey, Seen }
 
 part proofs/secrecy
@@ -60,8 +60,14 @@ spec fn State.has_accepted(self, receptions: [openings.Reception]) -> Bool {
       }
     }
     and every i in 0..receptions.size {
-      every j in 0..i { receptions[i].report != receptions[j].report }
+      every j in 0..i { not are_copies(receptions[i], receptions[j]) }
     }
+}
+
+// Whether they differ at most in the beacon's name, and came under entries that share a name.
+spec fn are_copies(a: openings.Reception, b: openings.Reception) -> Bool {
+  Report { ..a.report, beacon: b.report.beacon } == b.report
+    and any name: BeaconName { a.beacon.goes_by(name) and b.beacon.goes_by(name) }
 }
 
 // Whether it has accepted just those receptions, or those and one whose report it now stores.

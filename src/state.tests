@@ -20,6 +20,10 @@ data Reception { beacon: Beacon, listener: Square, time: Second, signal: Decibel
 
 fn Reception.channel(self) -> Text { [@beacon.square[..], @listener, @beacon.band].join(" ") }
 
+fn Reception.apart_from_beacon(self) -> (Text, Text, Int, Int) {
+  (@listener, @beacon.band, @time, @signal)
+}
+
 // An opening's receptions, in order of time.
 type Run = List<Reception>
 
@@ -38,19 +42,30 @@ fn model_line(run: Run) -> Text {
 type Model {
   now: Int = 1_010,
   accepted: List<Reception> = [],
+  accepted_under: List<Names> = [],  // For each of those, its entry's names when it came.
   forgotten: List<Reception> = [],
   window: Window = Window { since: 1_003, until: 1_020 },  // The past is asked about in this too.
   closed: List<Run> = [],  // These stay past if the clock is set back, until a report revises them.
-  renamed: List<Beacon> = [],  // This has a beacon once for each time that it was renamed.
+  relisted: Map<BeaconName, Names> = Map(),  // The keys are the names in `network`.
 }
 
-// Returns the beacon's entry in the list as it is now. The ninth renaming brings its first name
-// back.
+// An entry's present name, and then its former ones.
+type Names = List<BeaconName>
+
+fn Model.names_of(self, beacon: Beacon) -> Names { @relisted.get(beacon.name) else [beacon.name] }
+
+// Returns the beacon's entry in the list as it is now.
 fn Model.entry_of(self, beacon: Beacon) -> Beacon {
-  renamings = @renamed.count(it => it == beacon)
-  names = List.filled_by(min(renamings + 1, 9), n => BeaconName("{beacon.name}-{n}"))
-  name = names[renamings % 9]
-  Beacon { ..beacon, name, former_names: names.filter(it => it != name) }
+  names = @names_of(beacon)
+  Beacon { ..beacon, name: names[0], former_names: copy names[1..] }
+}
+
+// The beacon keeps its earlier names. Once it has nine, the oldest becomes its name again.
+fn Model.rename(edit self, beacon: Beacon) {
+  var names = @names_of(beacon)
+  name = if names.size == 9 { names.remove(8) } else { BeaconName("{beacon.name}-{names.size}") }
+  names.insert(0, name)
+  @relisted[beacon.name] = names
 }
 
 fn Model.runs(self) -> List<Run> {
@@ -73,8 +88,16 @@ fn Model.hear(edit self, heard: Reception) -> Verdict {
     return :refused(:old)
   }
 
-  if @accepted.has(heard) { return :duplicate }
+  names = @names_of(heard.beacon)
+  for at, earlier in @accepted {
+    is_same_beacon = @accepted_under[at].any(name => names.has(name))
+    if is_same_beacon and earlier.apart_from_beacon() == heard.apart_from_beacon() {
+      return :duplicate
+    }
+  }
+
   @accepted.push(heard)
+  @accepted_under.push(names)
   :accepted
 }
 
@@ -233,6 +256,24 @@ type BeaconIndex = Int where 0 <= it <= 3
 type Offset = Int where 0 <= it <= 30
 type SmallReach = Int where 1 <= it <= 12
 
+// Any beacon may be given any of these sets of names. QUICK is also a name in `network`.
+type NameChoice = Int where 0 <= it < 12
+
+const name_choices: List<Names> = [
+  ["A"],
+  ["B"],
+  ["QUICK"],
+  ["A", "B"],
+  ["B", "A"],
+  ["A", "QUICK"],
+  ["QUICK", "A"],
+  ["B", "QUICK"],
+  ["QUICK", "B"],
+  ["A", "B", "QUICK"],
+  ["B", "QUICK", "A"],
+  ["QUICK", "A", "B"],
+]
+
 // In the first era some reports are from the future, and in the last some are too old.
 table Era | start: Int {
   early   | 940
@@ -246,6 +287,7 @@ type Step =
   | crowd(Offset)  // This and the next make more openings than fit on a page.
   | flicker
   | rename(BeaconIndex)
+  | relist(BeaconIndex, NameChoice)
   | tick
   | set_clock(Era, Offset)
   | set_window(Offset, Offset?)
@@ -276,7 +318,8 @@ fn compare_with_model(key: HashKey, reach: SmallReach, steps: [Step]) {
   for step in steps {
     for reception in receptions_in(step, model) { state.expect_verdict(edit model, reception) }
     match step {
-      :rename(at) => model.renamed.push(network[at])
+      :rename(at) => model.rename(network[at])
+      :relist(at, choice) => model.relisted[network[at].name] = name_choices[choice]
       :tick => model.now += 3
       :set_clock(era, offset) => model.now = era.start + offset
       :set_window(offset, span) => model.window = Window {
@@ -331,4 +374,14 @@ test "replies agree with the model while a beacon goes through nine names, and b
   }
 
   compare_with_model([7; 16], 3, steps)
+}
+
+test "replies agree with the model when one report comes under any three entries in turn" {
+  var state = new_state_with([7; 16]), model = Model {}
+  for beacon in [network[0], network[3], network[0]] {  // They're in different squares.
+    model.relisted[beacon.name] = each(name_choices)
+    state.expect_verdict(edit model, Reception { beacon, listener: "IO91", time: 1_000, signal: 0 })
+  }
+
+  state.expect_list(Query { tense: :past }, model.now, 3, model.listed(:past))
 }
