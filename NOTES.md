@@ -1,7 +1,7 @@
 # Notes
 
 ## Open questions
-- Should a former name still count for duplicates once it's taken out of the list? For now it doesn't, since a list without former names has to work as before. So if it's taken out within a week of the renaming, a report from before the renaming can be counted again under the new name. README.md says to wait eight days.
+None.
 
 ## Rules that must always hold
 1. A duplicate report never lengthens or restarts an opening.
@@ -18,6 +18,7 @@
 12. A narrowed list has just the matching openings of the full list, in the same order.
 13. A report has the same reply and the same effect, whichever of its beacon's names it gives.
 14. Renaming a beacon changes no saved opening.
+15. A copy of an accepted report never counts again, if its beacon's entry shares a name with the entry that the first came under.
 
 ## Other rules
 - An opening lasts from its first reception to its last. The two silent cycles don't count, so a single reception lasts 0 seconds.
@@ -28,8 +29,9 @@
 - The quota is 60,000 requests a minute, unless `--per-minute` changes it. That leaves room for a busy relay, though it lets one address fill the disk in time or keep the server's core busy.
 - Beacons in one square and on one band may have very different cycles. One report of the slow one joins all the quick one's openings that it spans, even if that holds up other reports. With cycles of a second and a year, it can take about 10 seconds and a gigabyte of memory.
 - A duplicate has the same listener's square, beacon, band, second and signal, whoever sends it. A report that differs only in its signal is a new one, though it lengthens nothing.
-- All the names in a beacon's entry are the same beacon, so a report that was accepted before a renaming has its duplicates dropped after it, under any of them.
-- A report is remembered, and a duplicate is logged, under the name that its beacon has when it arrives, whichever name it gave. Remembered reports go with that name, even if it's later given to another beacon.
+- Only an accepted report is remembered, and not its duplicates. So if a report came under A, a copy under D with the former name A is dropped, but a later one under D alone is accepted.
+- A report is remembered once for each name in its beacon's entry, so former names make it slower to save and take more of the disk for a week. One that was saved by an earlier build is remembered under just the name that its beacon had then.
+- A duplicate is logged under the name that its beacon has when it arrives, whichever name it gave.
 - In a request, upper and lower case are alike in squares, beacons and bands, and a six-character locator stands for its square. A fraction of a second is dropped, and a leap second counts as the second after it.
 - In the list of beacons, names, former names and squares have to be in upper case, bands in lower case, and squares four characters long. An entry has eight former names at most, and no name may appear twice in the list, as a present name or a former one.
 - A report exactly two cycles after the last one continues the opening. One a second later begins another.

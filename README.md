@@ -21,11 +21,13 @@ Change its `name` in the list, add the old name to its `former_names`, and resta
 
     { "name": "DELTA", "former_names": ["ALPHA"], "square": "FN31", "band": "20m", "cycle_seconds": 60 }
 
-A report that gives ALPHA is then a report of DELTA. It has to give DELTA's band, and takes the square and cycle that are listed now. Copies of one report are duplicates whichever names they give, even if the first came before the renaming. The saved openings don't change.
+A report that gives ALPHA is then a report of DELTA. It has to give DELTA's band, and takes the square and cycle that are listed now. The saved openings don't change.
+
+Two reports are of the same beacon if their entries, each as it was listed when that report came, share any name, present or former. So copies of one report are duplicates whichever names they give, even if the first came before the renaming, or you've since gone back to the old list. That holds even if the name has gone to another beacon, as such a report can't be told from a late copy.
 
 An entry may have up to eight former names, each written as a `name` is. No name may appear twice in the list, as a present name or a former one. A list that breaks these rules stops the server at the start, with exit code 2.
 
-Once the listeners have caught up, take the former name out and restart, and a report that gives it is `ERR beacon` again. **Wait eight days after the renaming before you take the old name out, or give it to another beacon.** Reports from before the renaming are remembered under the old name for a week, so without it a copy that gives the new name would be counted again.
+Once the listeners have caught up, take the former name out and restart, and a report that gives it is `ERR beacon` again. **Wait eight days after the renaming before you take the old name out, or give it to another beacon.** Entries that share no name are different beacons, and reports from before the renaming are remembered for a week under the old name alone. So without it, a copy that gives the new name would be counted again.
 
 ## What a listener can ask
 What's open to my square?
@@ -73,7 +75,7 @@ A refusal is `ERR` and one word. `syntax`, `square`, `beacon`, `band`, `time` an
 
 ## What's proved
 The proofs trust the library that stores the data. Those about saved data hold for every change that the server makes, starting from an empty folder. They cover the steps below, and not a request's whole way through the server: **reading a request, passing it to the right step just once, and writing the reply are only tested.**
-- **Duplicates.** A report is dropped as a duplicate only if the same report is already stored under one of its beacon's names, so a hash collision loses nothing. An accepted report is never accepted again, even once it's forgotten. Both rules go by name, so they don't protect you if you take a name out, or give it to another beacon, too soon after a renaming. Only a new report can make, lengthen or reopen an opening, and it's then inside that opening.
+- **Duplicates.** A report is dropped as a duplicate only if the same report is already stored under one of its beacon's names, so a hash collision loses nothing. A report is stored only under the names that its entry had when it was accepted. A copy of it is never accepted under an entry that has any of those names, even once it's forgotten. That doesn't protect you if you take a name out too soon after a renaming. Only a new report can make, lengthen or reopen an opening, and it's then inside that opening.
 - **Openings.** Those on one path and band never overlap. An accepted report is inside exactly one opening on its own path and band, and stays so. An opening is due to end once two cycles have passed since each of its reports, going by that report's beacon. It never spans a longer silence.
 - **Figures.** A saved opening's first and last heard are the times of the earliest and latest accepted reports in it. Its count is how many it has, and its best signal is the best of theirs. Working out how long it lasted, for a reply, is only tested.
 - **Accepting.** A report is recorded with the listed beacon that it names, and the answer is `OK` or `DUPLICATE` only once the store has confirmed it. A new report of a listed beacon and band is accepted if it's from the last week or the coming minute. The exceptions are a sender who's over the quota, a failure of the store, and a clock that was set back to a time whose reports have been forgotten.
@@ -93,4 +95,4 @@ For each of these, it's proved that no code gets round the check.
 ## What's only tested
 Besides the parts that are named above: reading the file of beacons, which hash is used, paging, closing and forgetting without delay, the log, keeping the data from other users, and surviving crashes and a failing disk.
 
-The tests compare every page of the lists, and every total, with a model of the spec, while reports come in any order and are forgotten, beacons are renamed and the clock is set back. They also simulate faults, and run the built server through a kill and a renaming, with an opening for every square, and with each mix of stars and window. slow/joined.py, which the gate doesn't run, has one report join a week of openings. The two simulations that check the openings at every step try only a sample of their faults, unless you give them longer with `stet test --for`.
+The tests compare every page of the lists, and every total, with a model of the spec, while reports come in any order and are forgotten, beacons are renamed or take each other's names, and the clock is set back. They also simulate faults, and run the built server through a kill, a renaming and its undoing, with an opening for every square, and with each mix of stars and window. slow/joined.py, which the gate doesn't run, has one report join a week of openings. The two simulations that check the openings at every step try only a sample of their faults, unless you give them longer with `stet test --for`.

@@ -1,7 +1,7 @@
 // The reports that have been accepted, kept so that their duplicates can be dropped.
 import siphash
 import server/store
-import ./report { Report, Second }
+import ./report { BeaconName, Report, Second }
 
 pub type HashKey = [u8; 16]
 
@@ -107,6 +107,36 @@ pub fn Seen.add(edit self, report: Report) -> Bool {
   bucket.reports.push(report)
   @buckets.put(key, bucket)
   true
+}
+
+// Whether `other` is the report under one of these names.
+spec fn is_under(other: Report, names: [BeaconName], report: Report) -> Bool {
+  other == Report { ..report, beacon: other.beacon } and names.has(other.beacon)
+}
+
+// Stores the report under each of these names, in place of the one that it gives.
+pub fn Seen.add_under(edit self, names: [BeaconName], report: Report) {
+  claim every other: Report {
+    @has(other) == ((old self).has(other) or is_under(other, names, report))
+  }
+
+  claim every other: Report {
+    if @stores(other) { (old self).stores(other) or is_under(other, names, report) }
+  }
+
+  for done, name in names {
+    invariant every other: Report {
+      @has(other) == ((old self).has(other) or is_under(other, names[..done], report))
+    }
+
+    invariant every other: Report {
+      if @stores(other) {
+        (old self).stores(other) or is_under(other, names[..done], report)
+      }
+    }
+
+    _ = @add(report.under(name))
+  }
 }
 
 // Forgets a bucket that has expired, and to save on changes, a batch of others of the same time.

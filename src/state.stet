@@ -53,15 +53,24 @@ spec fn State.changed_only_by_new_reports(self, before: State) -> Bool {
 // Whether this is what's saved after accepting just those receptions, each of them once.
 spec fn State.has_accepted(self, receptions: [openings.Reception]) -> Bool {
   history.sums_up(@openings, receptions)
-    and every heard in receptions { @seen.keeps_out(heard.report) }
+    and every heard in receptions {
+      every report: Report {
+        if is_copy_of(report, heard) { @seen.keeps_out(report) }
+      }
+    }
     and every report: Report {
       if @seen.stores(report) {
-        any heard in receptions { heard.report == report }
+        any heard in receptions { is_copy_of(report, heard) }
       }
     }
     and every i in 0..receptions.size {
       every j in 0..i { not are_copies(receptions[i], receptions[j]) }
     }
+}
+
+// Whether it's the report that was heard, under one of the names that its entry had then.
+spec fn is_copy_of(report: Report, heard: openings.Reception) -> Bool {
+  report == Report { ..heard.report, beacon: report.beacon } and heard.beacon.goes_by(report.beacon)
 }
 
 // Whether they differ at most in the beacon's name, and came under entries that share a name.
@@ -92,9 +101,12 @@ const clock_tolerance = 60
 
 pub type Outcome = accepted(openings.Change) | duplicate
 
-// The report should give the beacon's present name, which it's then stored under.
+// An accepted report is stored under each of its beacon's names, and looked for under each. So a
+// copy is found if the two entries share any name, however the list has changed in between.
 pub fn State.record(edit self, report: Report, beacon: Beacon, now: Moment) -> Outcome
     fails Refusal {
+  require report.beacon == beacon.name
+
   spec was_stored = (old @seen).has(report)
     or any name in beacon.former_names { (old @seen).has(report.under(name)) }
   claim if succeeds { (result is :duplicate) == was_stored }
@@ -144,9 +156,9 @@ pub fn State.record(edit self, report: Report, beacon: Beacon, now: Moment) -> O
   if report.time > now.seconds() + clock_tolerance { fail :future }
   if @seen.is_too_old(report.time, now) { fail :old }
 
-  // A copy that came before the beacon was renamed is stored under the name that it had then.
   if beacon.former_names.any(name => @seen.remembers(report.under(name))) { return :duplicate }
   if not @seen.add(report) { return :duplicate }
+  @seen.add_under(beacon.former_names, report)
   :accepted(@openings.add(report, beacon))
 }
 

@@ -1,6 +1,6 @@
 #!/usr/bin/env python3
-"""Runs the built server on real sockets: many reports, a kill, a renaming, every page and the
-largest datagram.
+"""Runs the built server on real sockets: many reports, a kill, a renaming and its undoing,
+every page and the largest datagram.
 
 For a longer run, pass the number of listeners, up to 32400.
 """
@@ -47,10 +47,10 @@ def connect():
     return client
 
 
-def send_reports(expected_reply, names=("ALPHA",)):
+def send_reports(expected_reply, times, names=("ALPHA",)):
     reports = [
         f"REPORT {square} {names[n % len(names)]} 20m {stamp(t)} -9"
-        for t in PAST + CURRENT
+        for t in times
         for n, square in enumerate(SQUARES)
     ]
     began = time.monotonic()
@@ -97,15 +97,20 @@ os.umask(0)  # So only the server's own choice of modes can keep its data privat
 with open("server.log", "w") as log:
     server = start(log, name="ALPHA")
     try:
-        send_reports(b"OK\n")
+        send_reports(b"OK\n", PAST)
         server.kill()
         server.wait()
         server = start(log, name="ALPHA")
-        send_reports(b"DUPLICATE\n")
+        send_reports(b"DUPLICATE\n", PAST)
         server.kill()
         server.wait()
         server = start(log, name=NAMES[0], former_names=NAMES[1:])
-        send_reports(b"DUPLICATE\n", NAMES)
+        send_reports(b"DUPLICATE\n", PAST, NAMES)
+        send_reports(b"OK\n", CURRENT, NAMES)
+        server.kill()
+        server.wait()
+        server = start(log, name="ALPHA")
+        send_reports(b"DUPLICATE\n", PAST + CURRENT)
         check_openings("CURRENT", CURRENT)
         check_openings("PAST", PAST)
         check_largest_datagram()
