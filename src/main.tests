@@ -7,6 +7,7 @@ import server/scenarios {
   becomes_true, checkpoint, day, host, kill, main_host, move_clock, power_loss, send_sigterm,
   set_disk_fault, start, start_command, udp_connect_to, wait, write_bytes, write_file,
 }
+import ./slips
 
 with scenarios
 
@@ -678,6 +679,33 @@ test "the server doesn't start with bad former names" {
     (with_a_named("D", "null"), "former_names"),
   )
   expect_no_start(list, complaint)
+}
+
+// Expects these ten openings on two pages, and the first page again if its cursor is miscopied.
+fn expect_two_pages(query: Str, openings: [Text]) {
+  first = ask(query)
+  some(rest) = first.strip_prefix("OK 8\n{openings[..8].join("")}MORE ") else panic("{first}")
+  cursor = rest.trim_suffix("\n")
+  expect ask("{query} AFTER {cursor}") == "OK 2\n{openings[8..].join("")}"
+  expect ask("{query} AFTER {cursor[..cursor.size - 1]}") == first
+  for miscopied in slips.of(cursor, "8A") { expect ask("{query} AFTER {miscopied}") == first }
+}
+
+test "a miscopied cursor gives the first page of past openings again" {
+  with_entry(entry("A", "FN31"), () => {
+    times = List.filled_by(10, hour => "2027-03-04T0{hour}:00:00Z")
+    for time in times { expect send("REPORT EM10 A 20m {time} -12") == "OK\n" }
+    openings = times.reversed().map(time => "FN31 EM10 20m {time} {time} 0 1 -12\n")
+    expect_two_pages(each("PAST * EM10 *", "PAST FN31 EM10 20m"), openings)
+  })
+}
+
+test "a miscopied cursor gives the first page of current openings again" {
+  with_entry(entry("A", "FN31"), () => {
+    noon = "2027-03-04T12:00:00Z"
+    for n in 0..10 { expect send("REPORT JO6{n} A 20m {noon} -12") == "OK\n" }
+    expect_two_pages("CURRENT", List.filled_by(10, n => "FN31 JO6{n} 20m {noon} {noon} 0 1 -12\n"))
+  })
 }
 
 test "a reply goes only to a request, and only if it's no longer" {
