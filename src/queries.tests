@@ -1,6 +1,8 @@
 import ./beacons { Beacon }
 import ./protocol
 import ./report { Report, Second, Square }
+import ./slips
+import ./totals
 
 const alpha = Beacon { name: "ALPHA", square: "FN31", band: "20m", cycle_seconds: 60 }
 const one_path = Pattern { from: "FN31", to: "IO91", band: "20m" }
@@ -177,6 +179,52 @@ test "a cursor that's been tampered with gives the first page" {
   )
   tampered = Query { ..query, cursor: query.cursor.replace(part, other) }
   expect find(openings, tampered, now).items.size == 2
+}
+
+type Verb = current | past | total
+type Start = Int where 0 <= it <= 253_402_000_000
+type Printable = u8 where '!' <= it <= '~'
+
+// With this reach, each request gets through one opening.
+fn reply_to(verb: Verb, openings: Openings, query: Query, now: Moment) -> Text {
+  if verb is :total { return totals.answer(openings, query, now, reach: 1) }
+  answer(openings, query, now, reach: 1)
+}
+
+test "any cursor with any one slip starts from the beginning" (
+  verb: Verb,
+  stars: (Bool, Bool, Bool),
+  has_window: Bool,
+  start: Start,
+  character: Printable,
+) {
+  // There are three openings, and so two cursors.
+  beacon = Beacon { ..alpha, cycle_seconds: 1 }
+  heard = List.filled_by(3, i => (Square("IO91"), Second(start + 3 * i)))
+  openings = openings_of(heard, beacon)
+  now = Moment.from_seconds(start + 9)
+  query = Query {
+    tense: if verb is :current { :current } else { :past },
+    pattern: Pattern {
+      from: if stars.0 { none } else { one_path.from },
+      to: if stars.1 { none } else { one_path.to },
+      band: if stars.2 { none } else { one_path.band },
+    },
+    window: if has_window { Window { since: start, until: start + 9 } } else { Window {} },
+  }
+
+  first_reply = reply_to(verb, openings, query, now)
+  var reply = first_reply
+  for _ in 0..2 {
+    some(cursor) = reply.trim().cut_text("MORE ").1.map(it => Text(it)) else panic("there's more")
+    for miscopied in slips.of(cursor, "{Char(character)}") {
+      expect reply_to(verb, openings, Query { ..query, cursor: miscopied }, now) == first_reply
+    }
+
+    reply = reply_to(verb, openings, Query { ..query, cursor }, now)
+  }
+
+  expect not reply.contains("MORE")
 }
 
 test "a page of the longest lines fits in a datagram" {
