@@ -1,7 +1,7 @@
 # Notes
 
 ## Open questions
-None.
+- Should a cursor that's miscopied with a space inside it, or left out altogether after `AFTER`, give the first page too? For now it's `ERR syntax`, like any query with too many words or too few, so the list isn't silently cut short.
 
 ## Rules that must always hold
 1. A duplicate report never lengthens or restarts an opening.
@@ -19,6 +19,7 @@ None.
 13. A report has the same reply and the same effect, whichever of its beacon's names it gives.
 14. Renaming a beacon changes no saved opening.
 15. A copy of an accepted report never counts again, if its beacon's entry shares a name with the entry that the first came under.
+16. A miscopied cursor never makes a list skip an opening.
 
 ## Other rules
 - An opening lasts from its first reception to its last. The two silent cycles don't count, so a single reception lasts 0 seconds.
@@ -44,7 +45,7 @@ None.
 - If the clock is set back, an opening that was closed stays past, and a report is still refused as `old` if it's no later than one that was forgotten.
 - A page ends early once it has looked through 100 openings. It passes over those that haven't begun or are waiting to be closed, and `PAST` passes over the current ones that match, if it names a square or a band or while any are waiting.
 - Once closing has caught up, openings of other paths, bands and times add no requests to a query, for any mix of stars and window. A total takes at most one request, plus one for each full hundred of matching openings, current ones included.
-- A cursor that's unknown, damaged or from a different query starts from the beginning. Two spellings of one query share their cursors. An opening that's revised between two pages may be on both or neither.
+- A cursor that's unknown or from an earlier build starts from the beginning. Two spellings of one query share their cursors. An opening that's revised between two pages may be on both or neither.
 - A window's times may be before 1970, though a report's may not. Their fractions of a second are dropped before they're compared.
 - A query whose words are in the wrong shape is `ERR syntax`, whatever else is wrong with it. Otherwise the refusal names the first part that's wrong.
 - Each IPv4 address has a quota of its own, and all the addresses in an IPv6 /48 share one. Once 100,000 senders are being counted, further ones share counts.

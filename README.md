@@ -57,7 +57,7 @@ A request is one datagram of words, up to 1,200 bytes. If no reply comes, it's s
     OK 1
     FN31 IO91 20m 2027-03-01T08:59:00Z 2027-03-01T09:00:00Z 60 2 -7
 
-A page has up to eight openings. If there may be more, it ends with `MORE cursor`, and you repeat the query with `AFTER cursor` for the next page. **Go on until there's no `MORE`,** because a page can be short, or even empty, when the server has had to look through many openings that aren't in the list.
+A page has up to eight openings. If there may be more, it ends with `MORE cursor`, and you repeat the query with `AFTER cursor` for the next page. **Go on until there's no `MORE`,** because a page can be short, or even empty, when the server has had to look through many openings that aren't in the list. A cursor from a different query starts from the beginning. So does one that's cut short, or has one character changed, added or dropped, or two neighbors swapped.
 
 In a query, each of `from`, `to` and `band` may be `*`, which matches all. `SINCE` keeps the openings first heard at or after its time, and `UNTIL` those first heard before its time, so an opening belongs, whole, to the day on which it began. Those times may be of any age, or in the future, but `UNTIL` can't be earlier than `SINCE`. The parts have to be in the order shown.
 
@@ -69,7 +69,7 @@ A total has three lines, or is just `OK 0 0 0` if there are no openings:
 
 The first has the number of openings, their seconds and their reports. The second has the one that lasted longest, and a tie goes to the one that `PAST` lists first. The third says how many of the seconds fell in each UTC hour from 0 to 23, on any day. An opening's seconds run from its first heard to its last heard.
 
-A request adds up a hundred openings at most. If there may be more, the reply is just `MORE cursor`, and you repeat the query with `AFTER cursor` until the last reply covers the whole. A cursor from a different query starts from the beginning. **An opening that's revised or ends between two requests may be counted twice or missed,** in a total as in the pages of a list.
+A request adds up a hundred openings at most. If there may be more, the reply is just `MORE cursor`, and you repeat the query with `AFTER cursor` until the last reply covers the whole. A wrong cursor starts from the beginning here too. **An opening that's revised or ends between two requests may be counted twice or missed,** in a total as in the pages of a list.
 
 A refusal is `ERR` and one word. `syntax`, `square`, `beacon`, `band`, `time` and `signal` name what's wrong with the request. `future` is a report that's over a minute ahead, `old` is one that's over a week old, and `pad` is a query that's too short. After `busy` (over the quota) or `down` (the disk failed), try again later.
 
@@ -93,6 +93,6 @@ For each of these, it's proved that no code gets round the check.
 - A reply is no longer than its request. That's checked on every reply. Handling a datagram sends one reply at most, to its sender, and the server sends no other datagrams.
 
 ## What's only tested
-Besides the parts that are named above: reading the file of beacons, which hash is used, paging, closing and forgetting without delay, the log, keeping the data from other users, and surviving crashes and a failing disk.
+Besides the parts that are named above: reading the file of beacons, which hash is used, paging, noticing a miscopied cursor, closing and forgetting without delay, the log, keeping the data from other users, and surviving crashes and a failing disk.
 
 The tests compare every page of the lists, and every total, with a model of the spec, while reports come in any order and are forgotten, beacons are renamed or take each other's names, and the clock is set back. They also simulate faults, and run the built server through a kill, a renaming and its undoing, with an opening for every square, and with each mix of stars and window. slow/joined.py, which the gate doesn't run, has one report join a week of openings. The two simulations that check the openings at every step try only a sample of their faults, unless you give them longer with `stet test --for`.

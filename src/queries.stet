@@ -1,6 +1,7 @@
 // Which openings are current, and how long past ones lasted.
 import time
 import server/store { Page }
+import ./cursors
 import ./openings { Channel, Id, Opening, Openings }
 import ./pattern { Pattern }
 import ./report { Band, Second, Square }
@@ -50,14 +51,16 @@ pub fn answer(openings: Openings, query: Query, now: Moment, reach: Reach = max_
   claim never uses store.DiskReads except [find]
   claim find.calls.size <= 1
 
-  page = find(openings, query, now, reach)
+  rest = Query { ..query, cursor: cursors.unseal(query.cursor) else "" }
+  page = find(openings, rest, now, reach)
   var reply = "OK {page.items.size}\n"
   for (id, opening) in page.items { reply.add(line(id, opening)) }
-  if page.next is some(cursor) { reply.add("MORE {cursor}\n") }
+  if page.next is some(cursor) { reply.add("MORE {cursors.seal(cursor)}\n") }
   reply
 }
 
-// A page ends when it has `size` openings, or when it has looked through `reach` of them.
+// A page ends when it has `size` openings, or when it has looked through `reach` of them. The
+// cursors that this takes and gives aren't sealed, so they mustn't come from a client or go to one.
 pub fn find(
   openings: Openings,
   query: Query,

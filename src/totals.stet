@@ -1,7 +1,7 @@
 // What past openings add up to. A request adds one page of them, and the sum so far travels in the
 // cursor. So the server keeps nothing between requests, and a repeated one counts nothing twice.
-import crc
 import server/store
+import ./cursors
 import ./openings { Id, Opening, Openings }
 import ./queries { Query, Reach }
 import ./report { Decibels, Second }
@@ -138,18 +138,12 @@ fn Total.cursor(self, next: Str) -> Text {
     body.add(":{queries.id_text(id)}:{it.last_heard}:{it.open_until}:{it.reports}:{it.best_signal}")
   }
 
-  with_checksum(body)
+  cursors.seal(body)
 }
-
-// Without this, a cursor that was miscopied could give a wrong total. It's no secret, as a sender
-// who forges a cursor changes only the answer to that request.
-fn with_checksum(body: Str) -> Text { "{body}:{crc.crc32(0, body)}" }
 
 // Returns the total so far and the query for the rest, or none if the cursor isn't this query's.
 fn resume(query: Query) -> (Total, Query)? {
-  (body, _) = query.cursor.cut_last(':')
-  if with_checksum(body) != query.cursor { return none }
-  fields = body.split(':').list()
+  fields = (try cursors.unseal(query.cursor)).split(':').list()
   [next, count, reports, hours_text, ..] = fields else return none
   rest = Query { ..query, cursor: next }
   if rest.last_id() is none { return none }

@@ -137,7 +137,7 @@ test "a forged cursor gets a reply that fits in a datagram" {
     ":é/é/é/0:9999:0:0:0",
   )
   body = "{next_page}:{count}:{count}:{List.filled(each(23, 24, 25), hours).join(",")}{longest}"
-  query = Query { ..all_past, cursor: with_checksum(body) }
+  query = Query { ..all_past, cursor: cursors.seal(body) }
   reply = answer(openings_to_io91(5), query, later, reach: each(1, 100))
   expect reply.size <= protocol.max_datagram_size
 }
