@@ -779,3 +779,31 @@ test "SIGTERM stops the server cleanly" {
     expect since.exit_codes() == [0]
   })
 }
+
+fn logged_errors(since: scenarios.Checkpoint) -> List<Text> {
+  since.log_lines().filter(line => line.contains(`"level":"error"`))
+}
+
+test "a stop in the middle of a burst logs no error, and each report still counts once" {
+  with_entry(entry("A", "FN31"), () => {
+    reports = List.filled_by(10, n => "REPORT IO91 A 20m 2027-03-04T11:0{n}:00Z -12")
+    since = checkpoint()
+    (replies, _) = simulate(
+      only: [],
+      () => tasks.all(
+        () => tasks.map_index(10, n => send(reports[n], "relay-{n}")),
+        () => send_sigterm(),
+      ),
+    )
+    expect since.exit_codes() == [0] and logged_errors(since) == []
+
+    start([])
+    for n, report in reports {
+      again = send(report)
+      expect again == "DUPLICATE\n" or (again == "OK\n" and replies[n] != "OK\n")
+    }
+
+    expect ask("PAST")
+      == "OK 1\nFN31 IO91 20m 2027-03-04T11:00:00Z 2027-03-04T11:09:00Z 540 10 -12\n"
+  })
+}
