@@ -376,10 +376,12 @@ test "whatever fails, a report that was called a duplicate is on the disk" {
   })
 }
 
-test "a report that can't be saved can be sent again" {
+test "a report that can't be saved is logged as an error, and can be sent again" {
   with_server(() => {
+    since = checkpoint()
     set_disk_fault(:full)
     expect hear("09:00:00") == "ERR down\n"
+    expect logged_errors(since).any(line => line.contains("the store failed"))
     set_disk_fault(:ok)
     expect hear("09:00:00") == "OK\n"
   })
@@ -805,5 +807,36 @@ test "a stop in the middle of a burst logs no error, and each report still count
 
     expect ask("PAST")
       == "OK 1\nFN31 IO91 20m 2027-03-04T11:00:00Z 2027-03-04T11:09:00Z 540 10 -12\n"
+  })
+}
+
+test "whatever a stop catches, an error is logged only for a failure of the disk" {
+  with_server(() => {
+    expect hear("08:00:00") == "OK\n"
+    requests = [
+      "REPORT IO91 ALPHA 20m 2027-03-01T08:00:00Z -12",
+      "REPORT IO91 ALPHA 20m 2027-03-01T08:01:00Z -12",
+      "REPORT IO92 ALPHA 20m 2027-03-01T09:00:00Z -12",
+      "CURRENT",
+      "PAST",
+      "TOTAL",
+    ]
+    is_full = each(false, true)
+    since = checkpoint()
+    if is_full { set_disk_fault(:full, optional: true) }
+    (replies, _) = simulate(
+      only: [],
+      () => tasks.all(
+        () => tasks.map_index(requests.size, n => send(requests[n].pad_end(1_200), "client-{n}")),
+        () => send_sigterm(),
+      ),
+    )
+
+    if not is_full {
+      expect since.exit_codes() == [0] and logged_errors(since) == []
+    }
+
+    expect logged_errors(since).count(it => it.contains("the store failed"))
+      >= replies.count(it => it == "ERR down\n")
   })
 }
