@@ -7,7 +7,7 @@ Build it with `stet build`, and start it with a list of beacons like the one in 
 
     tmp/main --listen 127.0.0.1:7373 --beacons beacons.json
 
-`--data FOLDER` says where it saves its data (`data` by default), and `--per-minute N` how many requests one address may make (60,000). It logs dropped duplicates, and openings that open, close or are revised, as JSON on standard error. To try it from bash:
+`--data FOLDER` says where it saves its data (`data` by default), and `--per-minute N` how many requests one address may make (60,000). It logs dropped duplicates, and openings that open, close or are revised, as JSON on standard error. A failure of the store is logged as an error, and an ordinary stop, by SIGTERM, isn't. A request that the stop catches may go unanswered, and a report counts once when it's sent again. To try it from bash:
 
     exec 3<>/dev/udp/127.0.0.1/7373
     send() { printf '%-1200s' "$*" >&3; dd bs=1200 count=1 status=none <&3; }
@@ -95,4 +95,4 @@ For each of these, it's proved that no code gets round the check.
 ## What's only tested
 Besides the parts that are named above: reading the file of beacons, which hash is used, paging, noticing a miscopied cursor, closing and forgetting without delay, the log, keeping the data from other users, and surviving crashes and a failing disk.
 
-The tests compare every page of the lists, and every total, with a model of the spec, while reports come in any order and are forgotten, beacons are renamed or take each other's names, and the clock is set back. They also simulate faults, and run the built server through a kill, a renaming and its undoing, with an opening for every square, and with each mix of stars and window. slow/joined.py, which the gate doesn't run, has one report join a week of openings. The two simulations that check the openings at every step try only a sample of their faults, unless you give them longer with `stet test --for`.
+The tests compare every page of the lists, and every total, with a model of the spec, while reports come in any order and are forgotten, beacons are renamed or take each other's names, and the clock is set back. They also simulate faults, and run the built server through a kill, stops in the middle of its work, a renaming and its undoing, with an opening for every square, and with each mix of stars and window. slow/joined.py, which the gate doesn't run, has one report join a week of openings. The two simulations that check the openings at every step try only a sample of their faults, unless you give them longer with `stet test --for`.

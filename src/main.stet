@@ -50,14 +50,13 @@ fn run(address: net.Address, settings: talk.Settings) {
   _serving = serving.begin()
   socket = net.listen_udp(address.host, address.port)
   Console.line("listening on {address}")
-  was_told_to_stop = tasks.cancel_when(
-    () => {
-      tasks.cancel_when(() => talk.serve(socket, settings), timers.run)
-      tasks.is_canceled()
-    },
+  tasks.cancel_when(
+    () => tasks.cancel_when(() => talk.serve(socket, settings), timers.run),
     () => { _ = Signal.wait_for_term() },
   )
-  if not was_told_to_stop { fail config.exit_error(1, "the socket failed") }
+
+  // The timers may notice a stop before the signal's task does, so which ended first shows nothing.
+  if not serving.is_shutting_down() { fail config.exit_error(1, "the socket failed") }
 }
 
 // The exit code is 2 for a bad setting, 3 if the data is in use, 4 if it's damaged, and 1 for any

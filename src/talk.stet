@@ -2,6 +2,7 @@
 import error
 import logging
 import net
+import serving
 import tasks
 import server/rules
 import server/saved_state
@@ -78,6 +79,8 @@ fn reply_to(settings: Settings, datagram: Datagram) -> Text? {
     refusal: Refusal = match e {
       Refusal(reason) => reason
       error.Error(failure) => {
+        // The stop interrupted it, and nothing is wrong. The sender can ask again.
+        if failure.cause is :stopped and serving.is_shutting_down() { return none }
         logging.error("the store failed: {failure}")
         :down
       }

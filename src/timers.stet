@@ -7,7 +7,7 @@ import ./openings { Id }
 import ./seen { BucketKey }
 import ./state { State, database }
 
-// Returns when it's canceled.
+// Returns when it's canceled, or the server is told to stop.
 pub fn run() {
   _ = tasks.all(
     () => jobs.when_due(database, state => state.openings.rows.times(it => it.ends), close),
