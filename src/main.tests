@@ -387,6 +387,52 @@ test "a report that can't be saved is logged as an error, and can be sent again"
   })
 }
 
+// Runs the server on a store that can't read any key that has the text in UNREADABLE.
+fn main_with_failing_reads() -> u8 {
+  {
+    options = cli.read<Options>("collector")
+    var opened = saved_state_disk.open_in(database, "data")
+    if Env.get("UNREADABLE") is some(text) { opened.fail_reads(text) }
+    settings = talk.Settings { network: beacons.load("beacons.json"), per_minute: 1_000 }
+    with Log = logging.JsonLogger.new(), saved_state.Store = edit opened {
+      database.upkeep().run(() => run(options.listen, settings))
+    }
+  } catch _ {
+    return 1
+  }
+
+  0
+}
+
+test "any request that needs a row that can't be read is refused, and the rest are answered" {
+  scenarios.run(
+    main_with_failing_reads,
+    settings: arguments,
+    files: [("beacons.json", beacon_list)],
+    () => {
+      expect hear("08:00:00") == "OK\n" and hear("09:00:00") == "OK\n"
+      wait(1s)
+      start(["UNREADABLE=FN31"])
+      since = checkpoint()
+      request = each(
+        "REPORT IO91 ALPHA 20m 2027-03-01T08:01:00Z -12",
+        "REPORT IO91 ALPHA 20m 2027-03-01T09:00:00Z -7",
+        "CURRENT",
+        "PAST",
+        "PAST FN31 IO91 20m",
+        "TOTAL",
+      )
+      expect ask(request) == "ERR down\n"
+      expect logged_errors(since).any(line => line.contains("the store failed"))
+      expect hear("09:00:00") == "DUPLICATE\n"
+      expect send("REPORT IO91 BRAVO 40m 2027-03-01T09:00:00Z -12") == "OK\n"
+
+      start(["UNREADABLE=nothing"])
+      expect ask(request).starts_with("OK")
+    },
+  )
+}
+
 test "an opening is logged once, and again if a late report revises it" {
   with_server(() => {
     since = checkpoint()

@@ -44,6 +44,19 @@ def replies_to(client, requests):
     return replies
 
 
+def expect_some_down(client, requests, usual_reply):
+    replies = replies_to(client, requests)
+    assert set(replies) - {usual_reply} == {"ERR down"}, (requests[0].strip(), replies)
+    return replies
+
+
+def damage(file, offsets):
+    with file.open("r+b") as opened:
+        for offset in offsets:
+            opened.seek(offset)
+            opened.write(b"X" * 40)
+
+
 beacon = {"name": "ALPHA", "square": "FN31", "band": "20m", "cycle_seconds": 3600}
 Path("beacons.json").write_text(json.dumps([beacon]))
 with client_of_server() as client:
@@ -51,15 +64,20 @@ with client_of_server() as client:
 
 # The remembered reports come near the start, after the store's own records.
 table = min(Path("data").rglob("*.table"))
-with table.open("r+b") as file:
-    file.seek(20_000)
-    file.write(b"X" * 40)
-
+damage(table, [20_000])
 with client_of_server() as client:
-    replies = replies_to(client, REPORTS)
-    assert set(replies) == {"DUPLICATE", "ERR down"}, replies
+    assert expect_some_down(client, REPORTS, "DUPLICATE")["DUPLICATE"] > len(REPORTS) * 0.9
     assert replies_to(client, ["CURRENT * AA00 *".ljust(1200)]) == {"OK 1": 1}
 
 log = Path("server.log").read_text()
 assert f"{table.name} is damaged" in log and "backup" in log, "the log doesn't say what to restore"
-print(dict(replies))
+
+# Now it's all through the rows and their indexes. The server wouldn't start with this much.
+with client_of_server() as client:
+    damage(table, range(20_000, table.stat().st_size - 40, 10_000))
+    some = SQUARES[::10]
+    expect_some_down(client, [f"CURRENT * {it} *".ljust(1200) for it in some], "OK 1")
+    expect_some_down(client, [f"PAST * {it} *".ljust(1200) for it in some], "OK 0")
+    expect_some_down(client, [f"TOTAL FN31 {it} 20m".ljust(1200) for it in some], "OK 0 0 0")
+    expect_some_down(client, REPORTS[::10], "DUPLICATE")
+    expect_some_down(client, [it.replace(" -9", " 5") for it in REPORTS[::10]], "OK")
