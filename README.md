@@ -71,7 +71,7 @@ The first has the number of openings, their seconds and their reports. The secon
 
 A request adds up a hundred openings at most. If there may be more, the reply is just `MORE cursor`, and you repeat the query with `AFTER cursor` until the last reply covers the whole. A wrong cursor starts from the beginning here too. **An opening that's revised or ends between two requests may be counted twice or missed,** in a total as in the pages of a list.
 
-A refusal is `ERR` and one word. `syntax`, `square`, `beacon`, `band`, `time` and `signal` name what's wrong with the request. `future` is a report that's over a minute ahead, `old` is one that's over a week old, and `pad` is a query that's too short. After `busy` (over the quota) or `down` (the disk failed), try again later.
+A refusal is `ERR` and one word. `syntax`, `square`, `beacon`, `band`, `time` and `signal` name what's wrong with the request. `future` is a report that's over a minute ahead, `old` is one that's over a week old, and `pad` is a query that's too short. After `busy` (over the quota) or `down` (the disk failed), try again later. A report or a query that meets damaged data is `down` too, and the log says which file to restore from a backup.
 
 ## What's proved
 The proofs trust the library that stores the data. Those about saved data hold for every change that the server makes, starting from an empty folder. They cover the steps below, and not a request's whole way through the server: **reading a request, passing it to the right step just once, and writing the reply are only tested.**
@@ -93,6 +93,6 @@ For each of these, it's proved that no code gets round the check.
 - A reply is no longer than its request. That's checked on every reply. Handling a datagram sends one reply at most, to its sender, and the server sends no other datagrams.
 
 ## What's only tested
-Besides the parts that are named above: reading the file of beacons, which hash is used, paging, noticing a miscopied cursor, closing and forgetting without delay, the log, keeping the data from other users, and surviving crashes and a failing disk.
+Besides the parts that are named above: reading the file of beacons, which hash is used, paging, noticing a miscopied cursor, closing and forgetting without delay, the log, keeping the data from other users, and surviving stops, crashes, a failing disk and damaged data.
 
-The tests compare every page of the lists, and every total, with a model of the spec, while reports come in any order and are forgotten, beacons are renamed or take each other's names, and the clock is set back. They also simulate faults, and run the built server through a kill, stops in the middle of its work, a renaming and its undoing, with an opening for every square, and with each mix of stars and window. slow/joined.py, which the gate doesn't run, has one report join a week of openings. The two simulations that check the openings at every step try only a sample of their faults, unless you give them longer with `stet test --for`.
+The tests compare every page of the lists, and every total, with a model of the spec, while reports come in any order and are forgotten, beacons are renamed or take each other's names, and the clock is set back. They also simulate faults, and run the built server through a kill, stops in the middle of its work, a damaged table, a renaming and its undoing, with an opening for every square, and with each mix of stars and window. slow/joined.py, which the gate doesn't run, has one report join a week of openings. The two simulations that check the openings at every step try only a sample of their faults, unless you give them longer with `stet test --for`.

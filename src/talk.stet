@@ -70,7 +70,8 @@ fn reply_to(settings: Settings, datagram: Datagram) -> Text? {
     request = try protocol.parse(datagram.bytes)
     if not quota.admits(datagram.sender, settings.per_minute) { fail Refusal.busy }
     match request {
-      :report(report) => some(record(settings.network, report))
+      // A change that reads a damaged row doesn't fail, but stops its task. So it has its own.
+      :report(report) => some(tasks.isolated(() => record(settings.network, report)))
       :query(_) | :total(_) if datagram.bytes.size < protocol.max_datagram_size => fail Refusal.pad
       :query(query) => some(answer(query))
       :total(query) => some(answer_total(query))
@@ -78,16 +79,23 @@ fn reply_to(settings: Settings, datagram: Datagram) -> Text? {
   } catch e {
     refusal: Refusal = match e {
       Refusal(reason) => reason
-      error.Error(failure) => {
-        // The stop interrupted it, and nothing is wrong. The sender can ask again.
-        if failure.cause is :stopped and serving.is_shutting_down() { return none }
-        logging.error("the store failed: {failure}")
-        :down
+      error.Error(failure) => try store_failed("{failure}", failure.cause is :stopped)
+      tasks.StopReport(stop) => {
+        was_canceled = stop.reason is :canceled | :shutdown
+        try store_failed("a report was given up ({stop.code else stop.text()})", was_canceled)
       }
     }
 
     some("ERR {refusal.name}\n")
   }
+}
+
+// Returns none if the server's own stop canceled the work. Nothing is wrong then, and the sender
+// can ask again.
+fn store_failed(reason: LogLine, was_canceled: Bool) -> Refusal? {
+  if was_canceled and serving.is_shutting_down() { return none }
+  logging.error("the store failed: {reason}")
+  :down
 }
 
 // Returns the reply, once the report is on disk.
