@@ -41,6 +41,7 @@
 - An opening that begins in the coming minute, by a listener's fast clock, is in neither list until then.
 - A late report inside a closed opening is counted, and the opening is logged as revised and then as closed again.
 - A datagram that's over 1,200 bytes, isn't a request, or is shorter than its refusal gets no reply.
+- Damage to the parts of a table that are read at the start stops the server there, with exit code 4. With other damage it runs, but unless the file is restored, it in time can't save at all. A new report then gets `ERR down` after about 10 seconds.
 - Past openings that began in the same second are listed in reverse order of path and band.
 - If the clock is set back, an opening that was closed stays past, and a report is still refused as `old` if it's no later than one that was forgotten.
 - A page ends early once it has looked through 100 openings. It passes over those that haven't begun or are waiting to be closed, and `PAST` passes over the current ones that match, if it names a square or a band or while any are waiting.

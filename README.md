@@ -73,6 +73,12 @@ A request adds up a hundred openings at most. If there may be more, the reply is
 
 A refusal is `ERR` and one word. `syntax`, `square`, `beacon`, `band`, `time` and `signal` name what's wrong with the request. `future` is a report that's over a minute ahead, `old` is one that's over a week old, and `pad` is a query that's too short. After `busy` (over the quota) or `down` (the disk failed), try again later. A report or a query that meets damaged data is `down` too, and the log says which file to restore from a backup.
 
+## Limits
+- A cycle that was listed too long still holds open the openings that were reported under it, after it's corrected.
+- After a beacon moves, a late report from before the move takes the new square.
+- Data that's cut short after a kill can lose accepted reports, with only a warning.
+- A clock that jumps ahead ends openings early. If it jumps over a week, late reports from before the jump are then `ERR old`.
+
 ## What's proved
 The proofs trust the library that stores the data. Those about saved data hold for every change that the server makes, starting from an empty folder. They cover the steps below, and not a request's whole way through the server: **reading a request, passing it to the right step just once, and writing the reply are only tested.**
 - **Duplicates.** A report is dropped as a duplicate only if the same report is already stored under one of its beacon's names, so a hash collision loses nothing. A report is stored only under the names that its entry had when it was accepted. A copy of it is never accepted under an entry that has any of those names, even once it's forgotten. That doesn't protect you if you take a name out too soon after a renaming. Only a new report can make, lengthen or reopen an opening, and it's then inside that opening.

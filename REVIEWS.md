@@ -1,4 +1,5 @@
 # Reviews
+The owner has answered the seven questions below. The third is settled by README.md's rule for which reports are of the same beacon. The rest stay as built, except that a report that meets damage now gets `ERR down`. The bug in cursors is fixed.
 
 ## 2027-01-07, at aa207ed
 **No bug found.** All of this was tried on the built server.
