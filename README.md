@@ -84,7 +84,7 @@ The proofs trust the library that stores the data. Those about saved data hold f
 - **Duplicates.** A report is dropped as a duplicate only if the same report is already stored under one of its beacon's names, so a hash collision loses nothing. A report is stored only under the names that its entry had when it was accepted. A copy of it is never accepted under an entry that has any of those names, even once it's forgotten. That doesn't protect you if you take a name out too soon after a renaming. Only a new report can make, lengthen or reopen an opening, and it's then inside that opening.
 - **Openings.** Those on one path and band never overlap. An accepted report is inside exactly one opening on its own path and band, and stays so. An opening is due to end once two cycles have passed since each of its reports, going by that report's beacon. It never spans a longer silence.
 - **Figures.** A saved opening's first and last heard are the times of the earliest and latest accepted reports in it. Its count is how many it has, and its best signal is the best of theirs. Working out how long it lasted, for a reply, is only tested.
-- **Accepting.** A report is recorded with the listed beacon that it names, and the answer is `OK` or `DUPLICATE` only once the store has confirmed it. A new report of a listed beacon and band is accepted if it's from the last week or the coming minute. The exceptions are a sender who's over the quota, a failure of the store, and a clock that was set back to a time whose reports have been forgotten.
+- **Accepting.** A report is recorded with the listed beacon that it names, and the answer is `OK` or `DUPLICATE` only once the store has confirmed it. A new report of a listed beacon and band is accepted if it's from the last week or the coming minute. The exceptions are a sender who's over the quota, a stop, a failure of the store, and a clock that was set back to a time whose reports have been forgotten.
 - **Former names.** If the server accepts a list of beacons, no two beacons share a name. Each present or former name stands for the beacon that lists it, and no other name stands for any. A report is recorded in the same way whichever of its beacon's names it gives. It's only tested that a good list is accepted, and that a ninth former name, or a name that's twice in one entry, is refused.
 - **Queries.** Looking up a page finds only saved openings that match the path, band and window that it's given. An opening is found as current only from its first report until it's due to end, and as past only if it's overdue or closed. It's only tested that a list has every match, in order, and how many requests it takes.
 - **A query's cost.** Looking up a page asks for 202 openings at most, however many are saved. It's only tested that fetching those doesn't read the rest, and so that a query stays quick.
