@@ -53,6 +53,7 @@ fn by_name(list: [Beacon]) -> Beacons {
 
   var beacons = Beacons()
   for done, beacon in list {
+    // The entries so far share no name.
     invariant every i in 0..done {
       every j in 0..i {
         every name in list[i].names() { not list[j].names().has(name) }

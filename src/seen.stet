@@ -129,12 +129,6 @@ pub fn Seen.add_under(edit self, names: [BeaconName], report: Report) {
       @has(other) == ((old self).has(other) or is_under(other, names[..done], report))
     }
 
-    invariant every other: Report {
-      if @stores(other) {
-        (old self).stores(other) or is_under(other, names[..done], report)
-      }
-    }
-
     _ = @add(report.under(name))
   }
 }
