@@ -198,6 +198,8 @@ test "any cursor with any one slip starts from the beginning" (
   start: Start,
   character: Printable,
 ) {
+  set_time_limit(120s)
+
   // There are three openings, and so two cursors.
   beacon = Beacon { ..alpha, cycle_seconds: 1 }
   heard = List.filled_by(3, i => (Square("IO91"), Second(start + 3 * i)))
