@@ -1,8 +1,5 @@
 # Notes
 
-## Open questions
-- Should a cursor that's miscopied with a space inside it, or left out altogether after `AFTER`, give the first page too? For now it's `ERR syntax`, like any query with too many words or too few, so the list isn't silently cut short.
-
 ## Rules that must always hold
 1. A duplicate report never lengthens or restarts an opening.
 2. An opening ends only after two whole beacon cycles pass with no report for that path and band.

@@ -57,7 +57,7 @@ A request is one datagram of words, up to 1,200 bytes. If no reply comes, it's s
     OK 1
     FN31 IO91 20m 2027-03-01T08:59:00Z 2027-03-01T09:00:00Z 60 2 -7
 
-A page has up to eight openings. If there may be more, it ends with `MORE cursor`, and you repeat the query with `AFTER cursor` for the next page. **Go on until there's no `MORE`,** because a page can be short, or even empty, when the server has had to look through many openings that aren't in the list. A cursor from a different query starts from the beginning. So does one that's cut short, or has one character changed, added or dropped, or two neighbors swapped.
+A page has up to eight openings. If there may be more, it ends with `MORE cursor`, and you repeat the query with `AFTER cursor` for the next page. **Go on until there's no `MORE`,** because a page can be short, or even empty, when the server has had to look through many openings that aren't in the list. A cursor from a different query starts from the beginning. So does one that's cut short, or has one character changed, added or dropped, or two neighbors swapped. A cursor with a space in it, or nothing after `AFTER`, is `ERR syntax`.
 
 In a query, each of `from`, `to` and `band` may be `*`, which matches all. `SINCE` keeps the openings first heard at or after its time, and `UNTIL` those first heard before its time, so an opening belongs, whole, to the day on which it began. Those times may be of any age, or in the future, but `UNTIL` can't be earlier than `SINCE`. The parts have to be in the order shown.
 
