@@ -61,7 +61,7 @@ fn run(address: net.Address, settings: talk.Settings) {
 
 // The exit code is 2 for a bad setting, 3 if the data is in use, 4 if it's damaged, and 1 for any
 // other failure.
-fn main() {
+pub fn main() {
   system.private_file_modes()  // The data holds the hash key, which other users mustn't read.
   options = cli.read<Options>("collector")
   network = beacons.load(options.beacons.path())

@@ -7,23 +7,10 @@ import server/scenarios {
   becomes_true, checkpoint, day, host, kill, main_host, move_clock, power_loss, send_sigterm,
   set_disk_fault, start, start_command, udp_connect_to, wait, write_bytes, write_file,
 }
+import ./scenes/helpers { arguments, beacon, list_beacons, restart_with, with_server }
 import ./slips
 
 with scenarios
-
-const beacon_list = `
-  [
-    { "name": "ALPHA", "square": "FN31", "band": "20m", "cycle_seconds": 60 },
-    { "name": "BRAVO", "square": "JO62", "band": "40m", "cycle_seconds": 180 }
-  ]
-  `
-
-const arguments: List<Text> = ["--listen", "127.0.0.1:8090", "--beacons", "beacons.json"]
-
-// A scene begins just after 09:00 on 2027-03-01.
-fn with_server(flags: List<Text> = [], scene: fn()) {
-  scenarios.run(main, settings: arguments + flags, files: [("beacons.json", beacon_list)], scene)
-}
 
 // Returns the reply, which is empty if none arrives within a second.
 fn send(request: Str, client: Str = "client") -> Text {
@@ -31,9 +18,9 @@ fn send(request: Str, client: Str = "client") -> Text {
   write_bytes(client, request, 1s).bytes().utf8_lossy()
 }
 
-// Reports that IO91 heard ALPHA at this time of day.
+// Reports that IO91 heard A at this time of day.
 fn hear(time: Str, client: Str = "client") -> Text {
-  send("REPORT IO91 ALPHA 20m 2027-03-01T{time}Z -12", client)
+  send("REPORT IO91 A 20m 2027-03-04T{time}Z -12", client)
 }
 
 fn ask(query: Str) -> Text { send(query + " ".repeat(1_200 - query.size)) }
@@ -41,9 +28,9 @@ fn ask(query: Str) -> Text { send(query + " ".repeat(1_200 - query.size)) }
 test "an opening is current while it's heard, and past after two silent cycles" {
   with_server(() => {
     expect ask("CURRENT") == "OK 0\n"
-    expect hear("08:59:00") == "OK\n"
-    expect send("REPORT IO91 ALPHA 20m 2027-03-01T09:00:00Z -7") == "OK\n"
-    opening = "OK 1\nFN31 IO91 20m 2027-03-01T08:59:00Z 2027-03-01T09:00:00Z 60 2 -7\n"
+    expect hear("11:59:00") == "OK\n"
+    expect send("REPORT IO91 A 20m 2027-03-04T12:00:00Z -7") == "OK\n"
+    opening = "OK 1\nFN31 IO91 20m 2027-03-04T11:59:00Z 2027-03-04T12:00:00Z 60 2 -7\n"
     expect ask("CURRENT") == opening and ask("CURRENT FN31 IO91 20m") == opening
     expect ask("CURRENT IO91 FN31 20m") == "OK 0\n" and ask("PAST") == "OK 0\n"
 
@@ -61,11 +48,11 @@ test "a long list comes in pages" {
     query = each("PAST", "PAST FN31 IO91 20m")
     first = ask(query)
     some(cursor) = first.lines().last()?.strip_prefix("MORE ") else panic("there's a second page")
-    expect first.starts_with("OK 8\nFN31 IO91 20m 2027-03-01T00:57:00Z")
+    expect first.starts_with("OK 8\nFN31 IO91 20m 2027-03-04T00:57:00Z")
     expect ask("{query} AFTER {cursor}") == """
       OK 2
-      FN31 IO91 20m 2027-03-01T00:33:00Z 2027-03-01T00:33:00Z 0 1 -12
-      FN31 IO91 20m 2027-03-01T00:30:00Z 2027-03-01T00:30:00Z 0 1 -12
+      FN31 IO91 20m 2027-03-04T00:33:00Z 2027-03-04T00:33:00Z 0 1 -12
+      FN31 IO91 20m 2027-03-04T00:30:00Z 2027-03-04T00:30:00Z 0 1 -12
 
       """
   })
@@ -74,8 +61,8 @@ test "a long list comes in pages" {
 test "a cursor that's unknown, or is from another list, gives the first page" {
   with_server(() => {
     for minute in 30..60 by 3 { expect hear("00:{minute}:00") == "OK\n" }
-    expect send("REPORT IO92 ALPHA 20m 2027-03-01T08:00:00Z -12") == "OK\n"
-    expect send("REPORT IO92 ALPHA 20m 2027-03-01T09:00:00Z -12") == "OK\n"
+    expect send("REPORT IO92 A 20m 2027-03-04T11:00:00Z -12") == "OK\n"
+    expect send("REPORT IO92 A 20m 2027-03-04T12:00:00Z -12") == "OK\n"
     some(other) = ask("PAST FN31 IO91 20m")
         .lines()
         .last()
@@ -92,24 +79,19 @@ test "a cursor that's unknown, or is from another list, gives the first page" {
   })
 }
 
-const hourly_beacons = `
-  [
-    { "name": "A", "square": "FN31", "band": "20m", "cycle_seconds": 3600 },
-    { "name": "B", "square": "FN31", "band": "40m", "cycle_seconds": 3600 },
-    { "name": "C", "square": "JO62", "band": "20m", "cycle_seconds": 3600 }
-  ]
-  `
-
 // The past openings of `with_four_openings`, in the order that they're listed.
 const w = "JO62 IO91 20m 2027-03-01T23:00:00Z 2027-03-02T00:45:00Z 6300 2 -12\n"
 const x = "FN31 IO91 20m 2027-03-01T13:00:00Z 2027-03-01T13:00:00Z 0 1 -7\n"
 const y = "FN31 JN58 40m 2027-03-01T09:00:00Z 2027-03-01T09:10:00Z 600 2 -1\n"
 const z = "FN31 IO91 20m 2027-03-01T08:30:00Z 2027-03-01T10:15:00Z 6300 2 -4\n"
 
-// This scene begins just after 12:00 on 2027-03-04.
 fn with_four_openings(scene: fn()) {
-  scenarios.run(main, settings: arguments, files: [("beacons.json", hourly_beacons)], () => {
-    move_clock(day * 3 + 3h)
+  beacons = [
+    beacon("A", cycle_seconds: 3_600),
+    beacon("B", band: "40m", cycle_seconds: 3_600),
+    beacon("C", square: "JO62", cycle_seconds: 3_600),
+  ]
+  with_server(beacons, () => {
     for report in [
       "IO91 A 20m 2027-03-01T08:30:00Z -10",
       "IO91 A 20m 2027-03-01T10:15:00Z -4",
@@ -201,8 +183,8 @@ test "totals that take turns with each other, and with new reports, don't distur
 
     replies = simulate(only: [], () => tasks.map_index(3, i => match i {
       0 => total("TOTAL * IO91 *", "first")
-      1 => total("TOTAL SINCE 2027-03-01T00:10:00Z", "second")
-      else => hear("09:00:00", "relay")
+      1 => total("TOTAL SINCE 2027-03-04T00:10:00Z", "second")
+      else => hear("12:00:00", "relay")
     }))
 
     expect replies.map(it => Text(it.lines()[0])) == ["OK 110 0 110", "OK 106 0 106", "OK"]
@@ -225,26 +207,26 @@ test "a query's refusal names what's wrong with it" {
 test "a duplicate is dropped and logged, whoever relays it" {
   with_server(() => {
     since = checkpoint()
-    expect hear("09:00:00") == "OK\n"
+    expect hear("12:00:00") == "OK\n"
     expect not since.was_logged("duplicate dropped")
-    expect send("REPORT io91wm alpha 20M 2027-03-01T10:00:00+01:00 -12\n", "relay") == "DUPLICATE\n"
-    expect since.was_logged(`"msg":"duplicate dropped","listener":"IO91","beacon":"ALPHA"`)
+    expect send("REPORT io91wm a 20M 2027-03-04T13:00:00+01:00 -12\n", "relay") == "DUPLICATE\n"
+    expect since.was_logged(`"msg":"duplicate dropped","listener":"IO91","beacon":"A"`)
   })
 }
 
 test "of the copies that arrive at once, just one is accepted" {
   with_server(() => {
-    replies = simulate(only: [], () => tasks.map_index(3, i => hear("09:00:00", "relay-{i}")))
+    replies = simulate(only: [], () => tasks.map_index(3, i => hear("12:00:00", "relay-{i}")))
     expect replies.sorted() == ["DUPLICATE\n", "DUPLICATE\n", "OK\n"]
   })
 }
 
 test "a duplicate is still known after a power failure" {
   with_server(() => {
-    expect hear("09:00:00") == "OK\n"
+    expect hear("12:00:00") == "OK\n"
     power_loss()
     start([])
-    expect hear("09:00:00") == "DUPLICATE\n"
+    expect hear("12:00:00") == "DUPLICATE\n"
   })
 }
 
@@ -260,11 +242,11 @@ fn stop_and_list_buckets(folder: Path) -> List<seen.BucketKey> {
 
 test "each new server hashes reports with a key of its own" {
   with_server(() => {
-    expect hear("09:00:00") == "OK\n"
+    expect hear("12:00:00") == "OK\n"
     [first] = stop_and_list_buckets("data") else panic("one report is stored")
 
     start(arguments + ["--data", "other"])
-    expect hear("09:00:00") == "OK\n"
+    expect hear("12:00:00") == "OK\n"
     [second] = stop_and_list_buckets("other") else panic("one report is stored")
     expect first != second
   })
@@ -277,11 +259,11 @@ fn transcript_of_new_server() -> List<Text> {
   start([])
   var replies = List<Text>()
   for n in 0..10 {
-    replies.push(send("REPORT IO9{n} ALPHA 20m 2027-03-01T09:00:00Z -12"))
+    replies.push(send("REPORT IO9{n} A 20m 2027-03-04T12:00:00Z -12"))
   }
 
-  replies += [hear("09:00:00"), hear("09:05:00"), ask("CURRENT"), send("PAST")]
-  replies.push(send("REPORT IO91 ALPHA 20m 2027-02-01T09:00:00Z -12"))
+  replies += [hear("12:00:00"), hear("12:05:00"), ask("CURRENT"), send("PAST")]
+  replies.push(send("REPORT IO91 A 20m 2027-02-01T12:00:00Z -12"))
   wait(3m)
   replies += [ask("PAST"), ask("TOTAL")]
   send_sigterm()
@@ -292,26 +274,20 @@ fn transcript_of_new_server() -> List<Text> {
 }
 
 test "nothing that a server replies or logs depends on its hash key" {
-  scenarios.run(
-    main,
-    autostart: false,
-    settings: arguments,
-    files: [("beacons.json", beacon_list)],
-    () => {
-      first = transcript_of_new_server()
-      for word in ["DUPLICATE", "ERR future", "ERR old", "MORE", "listening", "opening closed"] {
-        expect first.any(it => it.contains(word))
-      }
+  with_server(autostart: false, () => {
+    first = transcript_of_new_server()
+    for word in ["DUPLICATE", "ERR future", "ERR old", "MORE", "listening", "opening closed"] {
+      expect first.any(it => it.contains(word))
+    }
 
-      expect transcript_of_new_server() == first
-    },
-  )
+    expect transcript_of_new_server() == first
+  })
 }
 
 test "no other user can read the data, which holds the hash key" {
   // A scene makes the default folder itself, so this leaves one for the server to make.
   with_server(flags: ["--data", "fresh"], () => {
-    expect hear("09:00:00") == "OK\n"
+    expect hear("12:00:00") == "OK\n"
     send_sigterm()
     main_host().run_function(() => {
       folder: Path = "fresh"
@@ -334,21 +310,16 @@ fn main_then_print_modes() -> u8 {
 
 // The store makes its own files private either way, so their modes don't show this.
 test "any other file that the server might make is private too" {
-  scenarios.run(
-    main_then_print_modes,
-    settings: arguments,
-    files: [("beacons.json", beacon_list)],
-    () => {
-      since = checkpoint()
-      send_sigterm()
-      expect since.output().contains("new files are private: true")
-    },
-  )
+  with_server(program: main_then_print_modes, () => {
+    since = checkpoint()
+    send_sigterm()
+    expect since.output().contains("new files are private: true")
+  })
 }
 
 test "whatever fails, an accepted report is in exactly one opening" {
   with_server(() => {
-    times = ["08:50:00", "08:54:00", "08:52:00"]
+    times = ["11:50:00", "11:54:00", "11:52:00"]
     replies = simulate(() => tasks.map_index(3, i => hear(times[i], "relay-{i}")))
     for i, time in times {
       again = hear(time)
@@ -358,21 +329,21 @@ test "whatever fails, an accepted report is in exactly one opening" {
     power_loss()
     start([])
     expect ask("PAST")
-      == "OK 1\nFN31 IO91 20m 2027-03-01T08:50:00Z 2027-03-01T08:54:00Z 240 3 -12\n"
+      == "OK 1\nFN31 IO91 20m 2027-03-04T11:50:00Z 2027-03-04T11:54:00Z 240 3 -12\n"
   })
 }
 
 test "whatever fails, a report that was called a duplicate is on the disk" {
   with_server(() => {
-    replies = simulate(() => tasks.map_index(2, i => hear("08:50:00", "relay-{i}")))
+    replies = simulate(() => tasks.map_index(2, i => hear("11:50:00", "relay-{i}")))
     expect replies.count(it => it == "OK\n") <= 1
 
     power_loss()
     start([])
-    again = hear("08:50:00")
+    again = hear("11:50:00")
     is_known = replies.has("OK\n") or replies.has("DUPLICATE\n")
     expect again == "DUPLICATE\n" or (again == "OK\n" and not is_known)
-    expect ask("PAST") == "OK 1\nFN31 IO91 20m 2027-03-01T08:50:00Z 2027-03-01T08:50:00Z 0 1 -12\n"
+    expect ask("PAST") == "OK 1\nFN31 IO91 20m 2027-03-04T11:50:00Z 2027-03-04T11:50:00Z 0 1 -12\n"
   })
 }
 
@@ -380,10 +351,10 @@ test "a report that can't be saved is logged as an error, and can be sent again"
   with_server(() => {
     since = checkpoint()
     set_disk_fault(:full)
-    expect hear("09:00:00") == "ERR down\n"
+    expect hear("12:00:00") == "ERR down\n"
     expect logged_errors(since).any(line => line.contains("the store failed"))
     set_disk_fault(:ok)
-    expect hear("09:00:00") == "OK\n"
+    expect hear("12:00:00") == "OK\n"
   })
 }
 
@@ -405,59 +376,54 @@ fn main_with_failing_reads() -> u8 {
 }
 
 test "any request that needs a row that can't be read is refused, and the rest are answered" {
-  scenarios.run(
-    main_with_failing_reads,
-    settings: arguments,
-    files: [("beacons.json", beacon_list)],
-    () => {
-      expect hear("08:00:00") == "OK\n" and hear("09:00:00") == "OK\n"
-      wait(1s)
-      start(["UNREADABLE=FN31"])
-      since = checkpoint()
-      request = each(
-        "REPORT IO91 ALPHA 20m 2027-03-01T08:01:00Z -12",
-        "REPORT IO91 ALPHA 20m 2027-03-01T09:00:00Z -7",
-        "CURRENT",
-        "PAST",
-        "PAST FN31 IO91 20m",
-        "TOTAL",
-      )
-      expect ask(request) == "ERR down\n"
-      expect logged_errors(since).any(line => line.contains("the store failed"))
-      expect hear("09:00:00") == "DUPLICATE\n"
-      expect send("REPORT IO91 BRAVO 40m 2027-03-01T09:00:00Z -12") == "OK\n"
+  with_server(program: main_with_failing_reads, () => {
+    expect hear("11:00:00") == "OK\n" and hear("12:00:00") == "OK\n"
+    wait(1s)
+    start(["UNREADABLE=FN31"])
+    since = checkpoint()
+    request = each(
+      "REPORT IO91 A 20m 2027-03-04T11:01:00Z -12",
+      "REPORT IO91 A 20m 2027-03-04T12:00:00Z -7",
+      "CURRENT",
+      "PAST",
+      "PAST FN31 IO91 20m",
+      "TOTAL",
+    )
+    expect ask(request) == "ERR down\n"
+    expect logged_errors(since).any(line => line.contains("the store failed"))
+    expect hear("12:00:00") == "DUPLICATE\n"
+    expect send("REPORT IO91 B 40m 2027-03-04T12:00:00Z -12") == "OK\n"
 
-      start(["UNREADABLE=nothing"])
-      expect ask(request).starts_with("OK")
-    },
-  )
+    start(["UNREADABLE=nothing"])
+    expect ask(request).starts_with("OK")
+  })
 }
 
 test "an opening is logged once, and again if a late report revises it" {
   with_server(() => {
     since = checkpoint()
-    expect hear("08:59:00") == "OK\n"
-    expect hear("09:00:00") == "OK\n"
-    expect hear("08:58:00") == "OK\n"
+    expect hear("11:59:00") == "OK\n"
+    expect hear("12:00:00") == "OK\n"
+    expect hear("11:58:00") == "OK\n"
     [opened, revised] = since.log_lines() else panic("two lines are logged")
-    expect opened.contains("opening opened: FN31/IO91/20m, heard 2027-03-01T08:59:00")
-    expect revised.contains("opening revised: FN31/IO91/20m, heard 2027-03-01T08:58:00")
+    expect opened.contains("opening opened: FN31/IO91/20m, heard 2027-03-04T11:59:00")
+    expect revised.contains("opening revised: FN31/IO91/20m, heard 2027-03-04T11:58:00")
   })
 }
 
 test "an opening is closed after two silent cycles, and a duplicate doesn't put that off" {
   with_server(() => {
-    expect hear("09:00:00") == "OK\n"
+    expect hear("12:00:00") == "OK\n"
     since = checkpoint()
     wait(1m)
-    expect hear("09:00:00") == "DUPLICATE\n"
+    expect hear("12:00:00") == "DUPLICATE\n"
     wait(58s)
     expect not since.was_logged("opening")
     wait(3s)
     expect since.was_logged("opening closed: FN31/IO91/20m")
 
     since_closed = checkpoint()
-    expect hear("09:00:00") == "DUPLICATE\n"
+    expect hear("12:00:00") == "DUPLICATE\n"
     wait(5m)
     expect not since_closed.was_logged("opening")
   })
@@ -465,7 +431,7 @@ test "an opening is closed after two silent cycles, and a duplicate doesn't put 
 
 test "an opening that ended while the server was down is closed when it starts" {
   with_server(() => {
-    expect hear("09:00:00") == "OK\n"
+    expect hear("12:00:00") == "OK\n"
     power_loss()
     wait(10m)
     since = checkpoint()
@@ -476,100 +442,89 @@ test "an opening that ended while the server was down is closed when it starts" 
 
 test "a late report that shows there was no silence revises a closed opening" {
   with_server(() => {
-    expect hear("09:00:00") == "OK\n"
+    expect hear("12:00:00") == "OK\n"
     wait(3m)
     since = checkpoint()
-    expect hear("09:02:00") == "OK\n"
+    expect hear("12:02:00") == "OK\n"
     wait(2m)
     [revised, closed] = since.log_lines() else panic("two lines are logged")
     expect revised.contains("opening revised")
-    expect closed.contains("opening closed") and closed.contains("to 2027-03-01T09:02:00")
+    expect closed.contains("opening closed") and closed.contains("to 2027-03-04T12:02:00")
   })
 }
 
 test "a forgotten report is refused, even if the clock is set back, and its opening is kept" {
   with_server(() => {
-    expect hear("08:59:00") == "OK\n"
+    expect hear("11:59:00") == "OK\n"
     move_clock(day * 7 - 2m)
-    expect hear("08:59:00") == "DUPLICATE\n"
+    expect hear("11:59:00") == "DUPLICATE\n"
     past = ask("PAST")
     expect past.starts_with("OK 1\n")
 
     wait(2m)
-    expect hear("08:59:00") == "ERR old\n" and hear("08:59:30") == "ERR old\n"
+    expect hear("11:59:00") == "ERR old\n" and hear("11:59:30") == "ERR old\n"
     move_clock(day * -7)
-    expect hear("08:59:00") == "ERR old\n"
+    expect hear("11:59:00") == "ERR old\n"
     expect ask("PAST") == past
-    expect hear("09:00:00") == "OK\n"
+    expect hear("12:00:00") == "OK\n"
   })
 }
 
 test "a report is remembered, and a new one accepted, until it's a whole week old" {
   with_server(() => {
-    expect hear("09:00:30") == "OK\n"
+    expect hear("12:00:30") == "OK\n"
     move_clock(day * 7)
     wait(30s)  // It's now a week after that report.
-    expect hear("09:00:30") == "DUPLICATE\n"
-    expect send("REPORT IO92 ALPHA 20m 2027-03-01T09:00:30Z -12") == "OK\n"
-    expect hear("09:00:29") == "ERR old\n"
+    expect hear("12:00:30") == "DUPLICATE\n"
+    expect send("REPORT IO92 A 20m 2027-03-04T12:00:30Z -12") == "OK\n"
+    expect hear("12:00:29") == "ERR old\n"
   })
 }
 
 test "a report is removed from the disk once it's over a week old" {
   with_server(() => {
-    expect hear("08:59:00") == "OK\n" and hear("09:01:00") == "OK\n"
+    expect hear("11:59:00") == "OK\n" and hear("12:01:00") == "OK\n"
     move_clock(day * 7)
     wait(5s)
     times = stop_and_list_buckets("data").map(key => "{Moment.from_seconds(key.0)}")
-    expect times == ["2027-03-01T09:01:00.000Z"]
+    expect times == ["2027-03-04T12:01:00.000Z"]
   })
 }
 
 test "a report from the future is refused, and can be sent when its time comes" {
   with_server(() => {
-    expect hear("09:01:00") == "OK\n"
-    expect hear("09:02:00") == "ERR future\n"
-    expect send("REPORT IO91 ALPHA 20m 9999-12-31T23:59:59Z -12") == "ERR future\n"
+    expect hear("12:01:00") == "OK\n"
+    expect hear("12:02:00") == "ERR future\n"
+    expect send("REPORT IO91 A 20m 9999-12-31T23:59:59Z -12") == "ERR future\n"
     wait(1m)
-    expect hear("09:02:00") == "OK\n"
+    expect hear("12:02:00") == "OK\n"
   })
 }
 
 test "a report has to name a listed beacon, on that beacon's band" {
   with_server(() => {
-    expect send("REPORT IO91 ZULU 20m 2027-03-01T09:00:00Z -12") == "ERR beacon\n"
-    expect send("REPORT IO91 BRAVO 20m 2027-03-01T09:00:00Z -12") == "ERR band\n"
-    expect send("REPORT IO91 BRAVO 40m 2027-03-01T09:00:00Z -12") == "OK\n"
+    expect send("REPORT IO91 ZULU 20m 2027-03-04T12:00:00Z -12") == "ERR beacon\n"
+    expect send("REPORT IO91 B 20m 2027-03-04T12:00:00Z -12") == "ERR band\n"
+    expect send("REPORT IO91 B 40m 2027-03-04T12:00:00Z -12") == "OK\n"
   })
 }
 
-fn expect_no_start(list: Str, complaint: Str) {
-  scenarios.run(main, autostart: false, files: [("beacons.json", list)], () => {
+fn expect_no_start(beacons: [Text], complaint: Str) {
+  with_server(beacons, autostart: false, () => {
     since = checkpoint()
-    command = start_command("--listen 127.0.0.1:8090 --beacons beacons.json")
+    command = start_command(arguments.join(" "))
     expect command.wait_for_exit(1s) == 2
     expect since.was_logged(complaint)
   })
 }
 
 test "the server doesn't start with a bad list of beacons" {
-  (list, complaint) = each(
-    (beacon_list.replace("BRAVO", "ALPHA"), "ALPHA is listed twice"),
-    (beacon_list.replace("FN31", "ZZ31"), "must be a grid square"),
-    (beacon_list.replace("180", "0"), "cycle_seconds"),
+  (beacons, complaint): (List<Text>, Str) = each(
+    ([beacon("A"), beacon("A", square: "JO62", band: "40m")], "A is listed twice"),
+    ([beacon("A", square: "ZZ31"), beacon("B")], "must be a grid square"),
+    ([beacon("A"), beacon("B", cycle_seconds: 0)], "cycle_seconds"),
   )
-  expect_no_start(list, complaint)
-}
-
-// Returns `hourly_beacons`, with this in place of A's name.
-fn with_a_named(name: Str, former_names: Str) -> Text {
-  hourly_beacons.replace(`"A"`, "\"{name}\", \"former_names\": {former_names}")
-}
-
-fn restart_with(list: Str) {
-  send_sigterm()
-  write_file("beacons.json", list)
-  start([])
+  expect_no_start(beacons, complaint)
 }
 
 // Reports that EM10 heard this name on 20m, on the day of `with_four_openings`.
@@ -583,8 +538,7 @@ test "a renamed beacon's reports are taken under its former names, until those a
     expect hear_name("D", "10:10:00", -1) == "ERR beacon\n"
 
     saved = (ask("CURRENT"), ask("PAST"))
-    renamed = with_a_named("D", `["A", "A/B"]`)
-    restart_with(renamed)
+    restart_with([beacon("D", `["A", "A/B"]`, cycle_seconds: 3_600)])
     expect (ask("CURRENT"), ask("PAST")) == saved
     expect hear_name("D", "10:30:00", -5) == "OK\n" and hear_name("A", "11:00:00", -9) == "OK\n"
     expect send("REPORT em10 a/b 20m 2027-03-04T11:45:00Z -7") == "OK\n"
@@ -595,11 +549,7 @@ test "a renamed beacon's reports are taken under its former names, until those a
     expect hear_name("E", "11:50:00", -3) == "ERR beacon\n"
     expect hear_name("A", "12:05:00", -3) == "ERR future\n"
 
-    moved = renamed.replace(
-      `"FN31", "band": "20m", "cycle_seconds": 3600`,
-      `"QF56", "band": "20m", "cycle_seconds": 60`,
-    )
-    restart_with(moved)
+    restart_with([beacon("D", `["A", "A/B"]`, square: "QF56", cycle_seconds: 60)])
     expect send("REPORT EM11 A 20m 2027-03-04T11:00:00Z -6") == "OK\n"
     expect send("REPORT EM11 A 20m 2027-03-04T11:02:01Z -8") == "OK\n"
     expect ask("PAST * EM11 *") == """
@@ -609,7 +559,7 @@ test "a renamed beacon's reports are taken under its former names, until those a
 
       """
 
-    restart_with(moved.replace(`["A", "A/B"]`, "[]"))
+    restart_with([beacon("D", "[]", square: "QF56", cycle_seconds: 60)])
     expect hear_name("A", "11:55:00", -2) == "ERR beacon\n"
     expect ask("CURRENT * EM10 *") == opening
   })
@@ -618,11 +568,11 @@ test "a renamed beacon's reports are taken under its former names, until those a
 test "a report from before a renaming is a duplicate under each name, even if the beacon moved" {
   with_four_openings(() => {
     expect hear_name("A", "08:00:00", -12) == "OK\n"
-    restart_with(with_a_named("D", `["A"]`))
+    restart_with([beacon("D", `["A"]`)])
     expect hear_name(each("A", "D"), "08:30:00", -12) == "OK\n"
     past = ask("PAST")
 
-    restart_with(with_a_named("E", `["D", "A"]`).replace("FN31", "QF56"))
+    restart_with([beacon("E", `["D", "A"]`, square: "QF56"), beacon("C", square: "JO62")])
     since = checkpoint()
     name = each("A", "D", "E")
     for time in ["08:00:00", "08:30:00"] { expect hear_name(name, time, -12) == "DUPLICATE\n" }
@@ -635,24 +585,10 @@ test "a report from before a renaming is a duplicate under each name, even if th
 
 test "a report that gave a former name is still known once that name is taken out" {
   with_four_openings(() => {
-    restart_with(with_a_named("D", `["A"]`))
+    restart_with([beacon("D", `["A"]`)])
     expect hear_name("A", "11:00:00", -9) == "OK\n"
-    restart_with(with_a_named("D", "[]"))
+    restart_with([beacon("D", "[]")])
     expect hear_name("D", "11:00:00", -9) == "DUPLICATE\n"
-  })
-}
-
-// An entry of the list, on 20m and with a cycle of a minute.
-fn entry(name: Str, square: Str, former_names: Str = "[]") -> Text {
-  names = "\"name\": \"{name}\", \"former_names\": {former_names}"
-  "\{ {names}, \"square\": \"{square}\", \"band\": \"20m\", \"cycle_seconds\": 60 }"
-}
-
-// This scene begins just after 12:00 on 2027-03-04, with just this beacon and no openings.
-fn with_entry(listed: Str, scene: fn()) {
-  scenarios.run(main, settings: arguments, files: [("beacons.json", "[{listed}]")], () => {
-    move_clock(day * 3 + 3h)
-    scene()
   })
 }
 
@@ -661,18 +597,18 @@ fn hear_both_as(name: Str) -> List<Text> {
 }
 
 test "a report is a duplicate under any entry that shares a name with the one that it came under" {
-  with_entry(entry("D", "FN31", `["A"]`), () => {
+  with_server([beacon("D", `["A"]`)], () => {
     expect send("REPORT IO91 A 20m 2027-03-04T11:00:00Z -12") == "OK\n"
     expect send("REPORT IO91 D 20m 2027-03-04T11:01:00Z -7") == "OK\n"
     past = "OK 1\nFN31 IO91 20m 2027-03-04T11:00:00Z 2027-03-04T11:01:00Z 60 2 -7\n"
 
-    restart_with("[{entry("A", "FN31")}]")
+    restart_with([beacon("A")])
     expect hear_both_as("A") == ["DUPLICATE\n", "DUPLICATE\n"]
     expect hear_both_as("D") == ["ERR beacon\n", "ERR beacon\n"]
     expect ask("PAST") == past
 
     kill()
-    write_file("beacons.json", "[{entry("E", "QF56", `["A"]`)}]")
+    list_beacons([beacon("E", `["A"]`, square: "QF56")])
     start([])
     expect hear_both_as("E") == ["DUPLICATE\n", "DUPLICATE\n"]
     expect ask("PAST") == past
@@ -680,7 +616,7 @@ test "a report is a duplicate under any entry that shares a name with the one th
     expect ask("PAST QF56 * *")
       == "OK 1\nQF56 IO91 20m 2027-03-04T11:01:00Z 2027-03-04T11:01:00Z 0 1 -8\n"
 
-    restart_with("[{entry("A", "FN31")}, {entry("F", "JO62")}]")
+    restart_with([beacon("A"), beacon("F", square: "JO62")])
     expect send("REPORT IO91 A 20m 2027-03-04T11:01:00Z -8") == "DUPLICATE\n"
     expect send("REPORT IO91 F 20m 2027-03-04T11:00:00Z -12") == "OK\n"
     expect ask("PAST JO62 * *")
@@ -689,15 +625,14 @@ test "a report is a duplicate under any entry that shares a name with the one th
 }
 
 test "of the copies that arrive at once under different names, just one is accepted" {
-  list = beacon_list.replace(`"ALPHA"`, `"DELTA", "former_names": ["ALPHA", "A/B"]`)
-  scenarios.run(main, settings: arguments, files: [("beacons.json", list)], () => {
-    replies = simulate(only: [], () => tasks.map(["DELTA", "ALPHA", "A/B"], name => {
-      send("REPORT IO91 {name} 20m 2027-03-01T09:00:00Z -12", "relay-{name}")
+  with_server([beacon("D", `["A", "A/B"]`)], () => {
+    replies = simulate(only: [], () => tasks.map(["D", "A", "A/B"], name => {
+      send("REPORT IO91 {name} 20m 2027-03-04T12:00:00Z -12", "relay-{name}")
     }))
 
     expect replies.sorted() == ["DUPLICATE\n", "DUPLICATE\n", "OK\n"]
     expect ask("CURRENT")
-      == "OK 1\nFN31 IO91 20m 2027-03-01T09:00:00Z 2027-03-01T09:00:00Z 0 1 -12\n"
+      == "OK 1\nFN31 IO91 20m 2027-03-04T12:00:00Z 2027-03-04T12:00:00Z 0 1 -12\n"
   })
 }
 
@@ -705,28 +640,25 @@ const eight_names = `["N1", "N2", "N3", "N4", "N5", "N6", "N7", "N8"]`
 
 test "a beacon may have eight former names" {
   with_four_openings(() => {
-    restart_with(with_a_named("D", eight_names))
+    restart_with([beacon("D", eight_names)])
     expect hear_name("N8", "11:00:00", -9) == "OK\n"
   })
 }
 
 test "the server doesn't start with bad former names" {
-  (list, complaint) = each(
-    (with_a_named("D", `["B"]`), "beacon B is listed twice"),
-    (with_a_named("D", `["D"]`), "beacon D is listed twice"),
-    (with_a_named("D", `["A", "A"]`), "beacon A is listed twice"),
-    (
-      with_a_named("D", `["A"]`).replace(`"C"`, `"C", "former_names": ["A"]`),
-      "beacon A is listed twice",
-    ),
-    (hourly_beacons.replace(`"C"`, `"C", "former_names": ["B"]`), "beacon B is listed twice"),
-    (with_a_named("D", `["a"]`), "must be 1 to 32 of A-Z"),
-    (with_a_named("D", `[""]`), "must be 1 to 32 of A-Z"),
-    (with_a_named("D", eight_names.replace("]", `, "N9"]`)), "eight names at most"),
-    (with_a_named("D", `"A"`), "former_names"),
-    (with_a_named("D", "null"), "former_names"),
+  (beacons, complaint): (List<Text>, Str) = each(
+    ([beacon("D", `["B"]`), beacon("B")], "beacon B is listed twice"),
+    ([beacon("D", `["D"]`)], "beacon D is listed twice"),
+    ([beacon("D", `["A", "A"]`)], "beacon A is listed twice"),
+    ([beacon("D", `["A"]`), beacon("B"), beacon("C", `["A"]`)], "beacon A is listed twice"),
+    ([beacon("A"), beacon("B"), beacon("C", `["B"]`)], "beacon B is listed twice"),
+    ([beacon("D", `["a"]`)], "must be 1 to 32 of A-Z"),
+    ([beacon("D", `[""]`)], "must be 1 to 32 of A-Z"),
+    ([beacon("D", eight_names.replace("]", `, "N9"]`))], "eight names at most"),
+    ([beacon("D", `"A"`)], "former_names"),
+    ([beacon("D", "null")], "former_names"),
   )
-  expect_no_start(list, complaint)
+  expect_no_start(beacons, complaint)
 }
 
 // Expects these ten openings on two pages, and the first page again if its cursor is miscopied.
@@ -740,7 +672,7 @@ fn expect_two_pages(query: Str, openings: [Text]) {
 }
 
 test "a miscopied cursor gives the first page of past openings again" {
-  with_entry(entry("A", "FN31"), () => {
+  with_server(() => {
     times = List.filled_by(10, hour => "2027-03-04T0{hour}:00:00Z")
     for time in times { expect send("REPORT EM10 A 20m {time} -12") == "OK\n" }
     openings = times.reversed().map(time => "FN31 EM10 20m {time} {time} 0 1 -12\n")
@@ -749,7 +681,7 @@ test "a miscopied cursor gives the first page of past openings again" {
 }
 
 test "a miscopied cursor gives the first page of current openings again" {
-  with_entry(entry("A", "FN31"), () => {
+  with_server(() => {
     noon = "2027-03-04T12:00:00Z"
     for n in 0..10 { expect send("REPORT JO6{n} A 20m {noon} -12") == "OK\n" }
     expect_two_pages("CURRENT", List.filled_by(10, n => "FN31 JO6{n} 20m {noon} {noon} 0 1 -12\n"))
@@ -758,7 +690,7 @@ test "a miscopied cursor gives the first page of current openings again" {
 
 test "a reply goes only to a request, and only if it's no longer" {
   with_server(() => {
-    expect send("REPORT IO91 ALPHA") == "ERR syntax\n"
+    expect send("REPORT IO91 A") == "ERR syntax\n"
     expect send("REPORT") == ""
     expect send("CURRENT\n") == "ERR pad\n"
     expect send("PAST".pad_end(1_199)) == "ERR pad\n"
@@ -769,22 +701,22 @@ test "a reply goes only to a request, and only if it's no longer" {
 test "a datagram that's empty or too long gets no reply, and the server carries on" {
   with_server(() => {
     expect send("PAST".pad_end(1_201)) == ""
-    expect send("REPORT IO91 ALPHA 20m 2027-03-01T09:00:00Z -12".pad_end(1_201)) == ""
+    expect send("REPORT IO91 A 20m 2027-03-04T12:00:00Z -12".pad_end(1_201)) == ""
     main_host().run_function(() => {
       :ok(socket) = Udp.connect("127.0.0.1", 8090) else panic("it's an address")
       expect Udp.write(socket, []) is :sent
     })
 
-    expect hear("09:00:00") == "OK\n"
+    expect hear("12:00:00") == "OK\n"
   })
 }
 
 test "a sender who is over its quota is refused for a while" {
   with_server(flags: ["--per-minute", "2"], () => {
-    expect hear("09:00:00") == "OK\n" and ask("PAST") == "OK 0\n"
-    expect hear("09:00:01") == "ERR busy\n" and ask("PAST") == "ERR busy\n"
+    expect hear("12:00:00") == "OK\n" and ask("PAST") == "OK 0\n"
+    expect hear("12:00:01") == "ERR busy\n" and ask("PAST") == "ERR busy\n"
     wait(2m)
-    expect hear("09:00:01") == "OK\n"
+    expect hear("12:00:01") == "OK\n"
   })
 }
 
@@ -806,22 +738,17 @@ fn ask_from(machine: Str, query: Str) -> Text {
 }
 
 test "one sender can't use up another's quota, or renew its own by changing ports" {
-  scenarios.run(
-    main,
-    settings: ["--listen", "0.0.0.0:8090", "--beacons", "beacons.json", "--per-minute", "2"],
-    files: [("beacons.json", beacon_list)],
-    () => {
-      for machine in ["flooder", "listener"] {
-        replies = List.filled_by(4, _ => ask_from(machine, "PAST"))
-        expect replies == ["OK 0\n", "OK 0\n", "ERR busy\n", "ERR busy\n"]
-      }
-    },
-  )
+  with_server(flags: ["--per-minute", "2"], () => {
+    for machine in ["flooder", "listener"] {
+      replies = List.filled_by(4, _ => ask_from(machine, "PAST"))
+      expect replies == ["OK 0\n", "OK 0\n", "ERR busy\n", "ERR busy\n"]
+    }
+  })
 }
 
 test "SIGTERM stops the server cleanly" {
   with_server(() => {
-    expect hear("09:00:00") == "OK\n"
+    expect hear("12:00:00") == "OK\n"
     since = checkpoint()
     send_sigterm()
     expect since.exit_codes() == [0]
@@ -833,7 +760,7 @@ fn logged_errors(since: scenarios.Checkpoint) -> List<Text> {
 }
 
 test "a stop in the middle of a burst logs no error, and each report still counts once" {
-  with_entry(entry("A", "FN31"), () => {
+  with_server(() => {
     reports = List.filled_by(10, n => "REPORT IO91 A 20m 2027-03-04T11:0{n}:00Z -12")
     since = checkpoint()
     (replies, _) = simulate(
@@ -858,11 +785,11 @@ test "a stop in the middle of a burst logs no error, and each report still count
 
 test "whatever a stop catches, an error is logged only for a failure of the disk" {
   with_server(() => {
-    expect hear("08:00:00") == "OK\n"
+    expect hear("11:00:00") == "OK\n"
     requests = [
-      "REPORT IO91 ALPHA 20m 2027-03-01T08:00:00Z -12",
-      "REPORT IO91 ALPHA 20m 2027-03-01T08:01:00Z -12",
-      "REPORT IO92 ALPHA 20m 2027-03-01T09:00:00Z -12",
+      "REPORT IO91 A 20m 2027-03-04T11:00:00Z -12",
+      "REPORT IO91 A 20m 2027-03-04T11:01:00Z -12",
+      "REPORT IO92 A 20m 2027-03-04T12:00:00Z -12",
       "CURRENT",
       "PAST",
       "TOTAL",

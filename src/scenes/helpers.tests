@@ -1,0 +1,50 @@
+// What the scenes share. A scene runs the real main on a simulated network, disk and clock.
+import server/scenarios { day, move_clock, send_sigterm, start, write_file }
+import ../main
+
+// Returns an entry for the list of beacons. `former_names` is in JSON, and no value is checked, so
+// that a test can write a bad entry.
+pub fn beacon(
+  name: Str,
+  former_names: Str? = none,
+  square: Str = "FN31",
+  band: Str = "20m",
+  cycle_seconds: Int = 60,
+) -> Text {
+  var fields = "\"name\": \"{name}\", \"square\": \"{square}\", \"band\": \"{band}\""
+  if former_names is some(names) { fields.add(", \"former_names\": {names}") }
+  "\{ {fields}, \"cycle_seconds\": {cycle_seconds} }"
+}
+
+fn list_of(beacons: [Text]) -> Text { "[{beacons.join(", ")}]" }
+
+const usual_beacons: List<Text> = [
+  beacon("A"),
+  beacon("B", square: "JO62", band: "40m", cycle_seconds: 180),
+]
+
+pub const arguments: List<Text> = ["--listen", "0.0.0.0:8090", "--beacons", "beacons.json"]
+
+// Every scene begins just after 12:00 on 2027-03-04, with no data.
+pub fn with_server(
+  beacons: [Text] = usual_beacons,
+  flags: List<Text> = [],
+  autostart: Bool = true,
+  program: concurrent fn() -> u8 = main.main,
+  scene: fn(),
+) {
+  list = list_of(beacons)
+  scenarios.run(program, autostart, arguments + flags, files: [("beacons.json", list)], () => {
+    move_clock(day * 3 + 3h)
+    scene()
+  })
+}
+
+// The server reads this list when it next starts.
+pub fn list_beacons(beacons: [Text]) { write_file("beacons.json", list_of(beacons)) }
+
+pub fn restart_with(beacons: [Text]) {
+  send_sigterm()
+  list_beacons(beacons)
+  start([])
+}
