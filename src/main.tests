@@ -7,29 +7,18 @@ import server/scenarios {
   becomes_true, checkpoint, day, host, kill, main_host, move_clock, power_loss, send_sigterm,
   set_disk_fault, start, start_command, udp_connect_to, wait, write_bytes, write_file,
 }
-import ./scenes/helpers { arguments, beacon, list_beacons, restart_with, with_server }
+import ./scenes/helpers {
+  arguments, ask, beacon, hear, send, list_beacons, restart_with, with_server,
+}
 import ./slips
 
 with scenarios
-
-// Returns the reply, which is empty if none arrives within a second.
-fn send(request: Str, client: Str = "client") -> Text {
-  udp_connect_to(client, 8090)
-  write_bytes(client, request, 1s).bytes().utf8_lossy()
-}
-
-// Reports that IO91 heard A at this time of day.
-fn hear(time: Str, client: Str = "client") -> Text {
-  send("REPORT IO91 A 20m 2027-03-04T{time}Z -12", client)
-}
-
-fn ask(query: Str) -> Text { send(query + " ".repeat(1_200 - query.size)) }
 
 test "an opening is current while it's heard, and past after two silent cycles" {
   with_server(() => {
     expect ask("CURRENT") == "OK 0\n"
     expect hear("11:59:00") == "OK\n"
-    expect send("REPORT IO91 A 20m 2027-03-04T12:00:00Z -7") == "OK\n"
+    expect hear("12:00:00", signal: -7) == "OK\n"
     opening = "OK 1\nFN31 IO91 20m 2027-03-04T11:59:00Z 2027-03-04T12:00:00Z 60 2 -7\n"
     expect ask("CURRENT") == opening and ask("CURRENT FN31 IO91 20m") == opening
     expect ask("CURRENT IO91 FN31 20m") == "OK 0\n" and ask("PAST") == "OK 0\n"
@@ -61,8 +50,8 @@ test "a long list comes in pages" {
 test "a cursor that's unknown, or is from another list, gives the first page" {
   with_server(() => {
     for minute in 30..60 by 3 { expect hear("00:{minute}:00") == "OK\n" }
-    expect send("REPORT IO92 A 20m 2027-03-04T11:00:00Z -12") == "OK\n"
-    expect send("REPORT IO92 A 20m 2027-03-04T12:00:00Z -12") == "OK\n"
+    expect hear("11:00:00", listener: "IO92") == "OK\n"
+    expect hear("12:00:00", listener: "IO92") == "OK\n"
     some(other) = ask("PAST FN31 IO91 20m")
         .lines()
         .last()
@@ -80,10 +69,10 @@ test "a cursor that's unknown, or is from another list, gives the first page" {
 }
 
 // The past openings of `with_four_openings`, in the order that they're listed.
-const w = "JO62 IO91 20m 2027-03-01T23:00:00Z 2027-03-02T00:45:00Z 6300 2 -12\n"
-const x = "FN31 IO91 20m 2027-03-01T13:00:00Z 2027-03-01T13:00:00Z 0 1 -7\n"
-const y = "FN31 JN58 40m 2027-03-01T09:00:00Z 2027-03-01T09:10:00Z 600 2 -1\n"
-const z = "FN31 IO91 20m 2027-03-01T08:30:00Z 2027-03-01T10:15:00Z 6300 2 -4\n"
+const overnight = "JO62 IO91 20m 2027-03-01T23:00:00Z 2027-03-02T00:45:00Z 6300 2 -12\n"
+const afternoon = "FN31 IO91 20m 2027-03-01T13:00:00Z 2027-03-01T13:00:00Z 0 1 -7\n"
+const on_40m = "FN31 JN58 40m 2027-03-01T09:00:00Z 2027-03-01T09:10:00Z 600 2 -1\n"
+const morning = "FN31 IO91 20m 2027-03-01T08:30:00Z 2027-03-01T10:15:00Z 6300 2 -4\n"
 
 fn with_four_openings(scene: fn()) {
   beacons = [
@@ -110,14 +99,16 @@ fn with_four_openings(scene: fn()) {
 
 test "a list can be narrowed to a square, a band or a stretch of time" {
   with_four_openings(() => {
-    expect ask("PAST") == "OK 4\n{w}{x}{y}{z}" and ask("PAST * * *") == ask("PAST")
-    expect ask("PAST * io91wm *") == "OK 3\n{w}{x}{z}"
-    expect ask("PAST FN31 * *") == "OK 3\n{x}{y}{z}"
-    expect ask("PAST * * 40m") == "OK 1\n{y}"
-    expect ask("PAST SINCE 2027-03-01T09:00:00Z UNTIL 2027-03-01T23:00:00Z") == "OK 2\n{x}{y}"
+    expect ask("PAST") == "OK 4\n{overnight}{afternoon}{on_40m}{morning}"
+    expect ask("PAST * * *") == ask("PAST")
+    expect ask("PAST * io91wm *") == "OK 3\n{overnight}{afternoon}{morning}"
+    expect ask("PAST FN31 * *") == "OK 3\n{afternoon}{on_40m}{morning}"
+    expect ask("PAST * * 40m") == "OK 1\n{on_40m}"
+    expect ask("PAST SINCE 2027-03-01T09:00:00Z UNTIL 2027-03-01T23:00:00Z")
+      == "OK 2\n{afternoon}{on_40m}"
     expect ask("PAST SINCE 2027-03-02T00:00:00Z") == "OK 0\n"
 
-    expect send("REPORT IO91 B 40m 2027-03-04T12:00:00Z -9") == "OK\n"
+    expect hear("12:00:00", "B", band: "40m", signal: -9) == "OK\n"
     expect ask("CURRENT * IO91 *")
       == "OK 1\nFN31 IO91 40m 2027-03-04T12:00:00Z 2027-03-04T12:00:00Z 0 1 -9\n"
     expect ask("CURRENT * * 20m") == "OK 0\n"
@@ -126,13 +117,13 @@ test "a list can be narrowed to a square, a band or a stretch of time" {
 
 test "a total sums up the past openings that match, and a tie goes to the first listed" {
   with_four_openings(() => {
-    expect ask("TOTAL * IO91 *")
-      == "OK 3 12600 5\nLONGEST {w}HOURS 2700{" 0".repeat(7)} 1800 3600 900{" 0".repeat(12)} 3600\n"
+    hours = "HOURS 2700{" 0".repeat(7)} 1800 3600 900{" 0".repeat(12)} 3600\n"
+    expect ask("TOTAL * IO91 *") == "OK 3 12600 5\nLONGEST {overnight}{hours}"
     expect ask("TOTAL JO62 * * UNTIL 2027-03-02T00:00:00Z")
-      == "OK 1 6300 2\nLONGEST {w}HOURS 2700{" 0".repeat(22)} 3600\n"
+      == "OK 1 6300 2\nLONGEST {overnight}HOURS 2700{" 0".repeat(22)} 3600\n"
 
-    expect send("REPORT IO91 B 40m 2027-03-04T12:00:00Z -9") == "OK\n"  // This one is current.
-    expect ask("TOTAL * * 40m").starts_with("OK 1 600 2\nLONGEST {y}")
+    expect hear("12:00:00", "B", band: "40m", signal: -9) == "OK\n"  // This one is current.
+    expect ask("TOTAL * * 40m").starts_with("OK 1 600 2\nLONGEST {on_40m}")
   })
 }
 
@@ -169,7 +160,7 @@ test "an opening of over a day adds to some hours twice" {
 fn total(query: Str, client: Str) -> Text {
   var request: Text = query
   loop {
-    reply = send(request.pad_end(1_200), client)
+    reply = ask(request, client)
     cursor = reply.strip_prefix("MORE ") else return reply
     request = "{query} AFTER {cursor}"
   }
@@ -184,7 +175,7 @@ test "totals that take turns with each other, and with new reports, don't distur
     replies = simulate(only: [], () => tasks.map_index(3, i => match i {
       0 => total("TOTAL * IO91 *", "first")
       1 => total("TOTAL SINCE 2027-03-04T00:10:00Z", "second")
-      else => hear("12:00:00", "relay")
+      else => hear("12:00:00", client: "relay")
     }))
 
     expect replies.map(it => Text(it.lines()[0])) == ["OK 110 0 110", "OK 106 0 106", "OK"]
@@ -216,7 +207,8 @@ test "a duplicate is dropped and logged, whoever relays it" {
 
 test "of the copies that arrive at once, just one is accepted" {
   with_server(() => {
-    replies = simulate(only: [], () => tasks.map_index(3, i => hear("12:00:00", "relay-{i}")))
+    replies =
+      simulate(only: [], () => tasks.map_index(3, i => hear("12:00:00", client: "relay-{i}")))
     expect replies.sorted() == ["DUPLICATE\n", "DUPLICATE\n", "OK\n"]
   })
 }
@@ -258,9 +250,7 @@ fn transcript_of_new_server() -> List<Text> {
   since = checkpoint()
   start([])
   var replies = List<Text>()
-  for n in 0..10 {
-    replies.push(send("REPORT IO9{n} A 20m 2027-03-04T12:00:00Z -12"))
-  }
+  for n in 0..10 { replies.push(hear("12:00:00", listener: "IO9{n}")) }
 
   replies += [hear("12:00:00"), hear("12:05:00"), ask("CURRENT"), send("PAST")]
   replies.push(send("REPORT IO91 A 20m 2027-02-01T12:00:00Z -12"))
@@ -320,7 +310,7 @@ test "any other file that the server might make is private too" {
 test "whatever fails, an accepted report is in exactly one opening" {
   with_server(() => {
     times = ["11:50:00", "11:54:00", "11:52:00"]
-    replies = simulate(() => tasks.map_index(3, i => hear(times[i], "relay-{i}")))
+    replies = simulate(() => tasks.map_index(3, i => hear(times[i], client: "relay-{i}")))
     for i, time in times {
       again = hear(time)
       expect again == "DUPLICATE\n" or (again == "OK\n" and replies[i] != "OK\n")
@@ -335,7 +325,7 @@ test "whatever fails, an accepted report is in exactly one opening" {
 
 test "whatever fails, a report that was called a duplicate is on the disk" {
   with_server(() => {
-    replies = simulate(() => tasks.map_index(2, i => hear("11:50:00", "relay-{i}")))
+    replies = simulate(() => tasks.map_index(2, i => hear("11:50:00", client: "relay-{i}")))
     expect replies.count(it => it == "OK\n") <= 1
 
     power_loss()
@@ -392,7 +382,7 @@ test "any request that needs a row that can't be read is refused, and the rest a
     expect ask(request) == "ERR down\n"
     expect logged_errors(since).any(line => line.contains("the store failed"))
     expect hear("12:00:00") == "DUPLICATE\n"
-    expect send("REPORT IO91 B 40m 2027-03-04T12:00:00Z -12") == "OK\n"
+    expect hear("12:00:00", "B", band: "40m") == "OK\n"
 
     start(["UNREADABLE=nothing"])
     expect ask(request).starts_with("OK")
@@ -476,7 +466,7 @@ test "a report is remembered, and a new one accepted, until it's a whole week ol
     move_clock(day * 7)
     wait(30s)  // It's now a week after that report.
     expect hear("12:00:30") == "DUPLICATE\n"
-    expect send("REPORT IO92 A 20m 2027-03-04T12:00:30Z -12") == "OK\n"
+    expect hear("12:00:30", listener: "IO92") == "OK\n"
     expect hear("12:00:29") == "ERR old\n"
   })
 }
@@ -503,9 +493,9 @@ test "a report from the future is refused, and can be sent when its time comes" 
 
 test "a report has to name a listed beacon, on that beacon's band" {
   with_server(() => {
-    expect send("REPORT IO91 ZULU 20m 2027-03-04T12:00:00Z -12") == "ERR beacon\n"
-    expect send("REPORT IO91 B 20m 2027-03-04T12:00:00Z -12") == "ERR band\n"
-    expect send("REPORT IO91 B 40m 2027-03-04T12:00:00Z -12") == "OK\n"
+    expect hear("12:00:00", "ZULU") == "ERR beacon\n"
+    expect hear("12:00:00", "B") == "ERR band\n"
+    expect hear("12:00:00", "B", band: "40m") == "OK\n"
   })
 }
 
@@ -527,31 +517,27 @@ test "the server doesn't start with a bad list of beacons" {
   expect_no_start(beacons, complaint)
 }
 
-// Reports that EM10 heard this name on 20m, on the day of `with_four_openings`.
-fn hear_name(name: Str, time: Str, signal: Int, client: Str = "client") -> Text {
-  send("REPORT EM10 {name} 20m 2027-03-04T{time}Z {signal}", client)
-}
-
 test "a renamed beacon's reports are taken under its former names, until those are taken out" {
   with_four_openings(() => {
-    expect hear_name("A", "10:00:00", -12) == "OK\n"
-    expect hear_name("D", "10:10:00", -1) == "ERR beacon\n"
+    expect hear("10:00:00", "A", listener: "EM10") == "OK\n"
+    expect hear("10:10:00", "D", listener: "EM10", signal: -1) == "ERR beacon\n"
 
     saved = (ask("CURRENT"), ask("PAST"))
     restart_with([beacon("D", `["A", "A/B"]`, cycle_seconds: 3_600)])
     expect (ask("CURRENT"), ask("PAST")) == saved
-    expect hear_name("D", "10:30:00", -5) == "OK\n" and hear_name("A", "11:00:00", -9) == "OK\n"
+    expect hear("10:30:00", "D", listener: "EM10", signal: -5) == "OK\n"
+    expect hear("11:00:00", "A", listener: "EM10", signal: -9) == "OK\n"
     expect send("REPORT em10 a/b 20m 2027-03-04T11:45:00Z -7") == "OK\n"
     opening = "OK 1\nFN31 EM10 20m 2027-03-04T10:00:00Z 2027-03-04T11:45:00Z 6300 4 -5\n"
     expect ask("CURRENT * EM10 *") == opening
 
-    expect send("REPORT EM10 A 40m 2027-03-04T11:50:00Z -3") == "ERR band\n"
-    expect hear_name("E", "11:50:00", -3) == "ERR beacon\n"
-    expect hear_name("A", "12:05:00", -3) == "ERR future\n"
+    expect hear("11:50:00", "A", listener: "EM10", band: "40m", signal: -3) == "ERR band\n"
+    expect hear("11:50:00", "E", listener: "EM10", signal: -3) == "ERR beacon\n"
+    expect hear("12:05:00", "A", listener: "EM10", signal: -3) == "ERR future\n"
 
     restart_with([beacon("D", `["A", "A/B"]`, square: "QF56", cycle_seconds: 60)])
-    expect send("REPORT EM11 A 20m 2027-03-04T11:00:00Z -6") == "OK\n"
-    expect send("REPORT EM11 A 20m 2027-03-04T11:02:01Z -8") == "OK\n"
+    expect hear("11:00:00", "A", listener: "EM11", signal: -6) == "OK\n"
+    expect hear("11:02:01", "A", listener: "EM11", signal: -8) == "OK\n"
     expect ask("PAST * EM11 *") == """
       OK 2
       QF56 EM11 20m 2027-03-04T11:02:01Z 2027-03-04T11:02:01Z 0 1 -8
@@ -560,65 +546,68 @@ test "a renamed beacon's reports are taken under its former names, until those a
       """
 
     restart_with([beacon("D", "[]", square: "QF56", cycle_seconds: 60)])
-    expect hear_name("A", "11:55:00", -2) == "ERR beacon\n"
+    expect hear("11:55:00", "A", listener: "EM10", signal: -2) == "ERR beacon\n"
     expect ask("CURRENT * EM10 *") == opening
   })
 }
 
 test "a report from before a renaming is a duplicate under each name, even if the beacon moved" {
   with_four_openings(() => {
-    expect hear_name("A", "08:00:00", -12) == "OK\n"
+    expect hear("08:00:00", "A", listener: "EM10") == "OK\n"
     restart_with([beacon("D", `["A"]`)])
-    expect hear_name(each("A", "D"), "08:30:00", -12) == "OK\n"
+    expect hear("08:30:00", each("A", "D"), listener: "EM10") == "OK\n"
     past = ask("PAST")
 
     restart_with([beacon("E", `["D", "A"]`, square: "QF56"), beacon("C", square: "JO62")])
     since = checkpoint()
     name = each("A", "D", "E")
-    for time in ["08:00:00", "08:30:00"] { expect hear_name(name, time, -12) == "DUPLICATE\n" }
+    for time in ["08:00:00", "08:30:00"] {
+      expect hear(time, name, listener: "EM10") == "DUPLICATE\n"
+    }
+
     expect since.log_lines().count(it => it.contains(`"listener":"EM10","beacon":"E"`)) == 2
     expect ask("PAST") == past
 
-    expect hear_name(name, "08:00:00", -11) == "OK\n" and hear_name("C", "08:00:00", -12) == "OK\n"
+    expect hear("08:00:00", name, listener: "EM10", signal: -11) == "OK\n"
+    expect hear("08:00:00", "C", listener: "EM10") == "OK\n"
   })
 }
 
 test "a report that gave a former name is still known once that name is taken out" {
   with_four_openings(() => {
     restart_with([beacon("D", `["A"]`)])
-    expect hear_name("A", "11:00:00", -9) == "OK\n"
+    expect hear("11:00:00", "A", listener: "EM10", signal: -9) == "OK\n"
     restart_with([beacon("D", "[]")])
-    expect hear_name("D", "11:00:00", -9) == "DUPLICATE\n"
+    expect hear("11:00:00", "D", listener: "EM10", signal: -9) == "DUPLICATE\n"
   })
-}
-
-fn hear_both_as(name: Str) -> List<Text> {
-  ["11:00:00Z -12", "11:01:00Z -7"].map(it => send("REPORT IO91 {name} 20m 2027-03-04T{it}"))
 }
 
 test "a report is a duplicate under any entry that shares a name with the one that it came under" {
   with_server([beacon("D", `["A"]`)], () => {
-    expect send("REPORT IO91 A 20m 2027-03-04T11:00:00Z -12") == "OK\n"
-    expect send("REPORT IO91 D 20m 2027-03-04T11:01:00Z -7") == "OK\n"
+    expect hear("11:00:00", "A") == "OK\n"
+    expect hear("11:01:00", "D", signal: -7) == "OK\n"
     past = "OK 1\nFN31 IO91 20m 2027-03-04T11:00:00Z 2027-03-04T11:01:00Z 60 2 -7\n"
 
     restart_with([beacon("A")])
-    expect hear_both_as("A") == ["DUPLICATE\n", "DUPLICATE\n"]
-    expect hear_both_as("D") == ["ERR beacon\n", "ERR beacon\n"]
+    expect hear("11:00:00", "A") == "DUPLICATE\n"
+    expect hear("11:01:00", "A", signal: -7) == "DUPLICATE\n"
+    expect hear("11:00:00", "D") == "ERR beacon\n"
+    expect hear("11:01:00", "D", signal: -7) == "ERR beacon\n"
     expect ask("PAST") == past
 
     kill()
     list_beacons([beacon("E", `["A"]`, square: "QF56")])
     start([])
-    expect hear_both_as("E") == ["DUPLICATE\n", "DUPLICATE\n"]
+    expect hear("11:00:00", "E") == "DUPLICATE\n"
+    expect hear("11:01:00", "E", signal: -7) == "DUPLICATE\n"
     expect ask("PAST") == past
-    expect send("REPORT IO91 E 20m 2027-03-04T11:01:00Z -8") == "OK\n"
+    expect hear("11:01:00", "E", signal: -8) == "OK\n"
     expect ask("PAST QF56 * *")
       == "OK 1\nQF56 IO91 20m 2027-03-04T11:01:00Z 2027-03-04T11:01:00Z 0 1 -8\n"
 
     restart_with([beacon("A"), beacon("F", square: "JO62")])
-    expect send("REPORT IO91 A 20m 2027-03-04T11:01:00Z -8") == "DUPLICATE\n"
-    expect send("REPORT IO91 F 20m 2027-03-04T11:00:00Z -12") == "OK\n"
+    expect hear("11:01:00", "A", signal: -8) == "DUPLICATE\n"
+    expect hear("11:00:00", "F") == "OK\n"
     expect ask("PAST JO62 * *")
       == "OK 1\nJO62 IO91 20m 2027-03-04T11:00:00Z 2027-03-04T11:00:00Z 0 1 -12\n"
   })
@@ -627,7 +616,7 @@ test "a report is a duplicate under any entry that shares a name with the one th
 test "of the copies that arrive at once under different names, just one is accepted" {
   with_server([beacon("D", `["A", "A/B"]`)], () => {
     replies = simulate(only: [], () => tasks.map(["D", "A", "A/B"], name => {
-      send("REPORT IO91 {name} 20m 2027-03-04T12:00:00Z -12", "relay-{name}")
+      hear("12:00:00", name, client: "relay-{name}")
     }))
 
     expect replies.sorted() == ["DUPLICATE\n", "DUPLICATE\n", "OK\n"]
@@ -641,7 +630,7 @@ const eight_names = `["N1", "N2", "N3", "N4", "N5", "N6", "N7", "N8"]`
 test "a beacon may have eight former names" {
   with_four_openings(() => {
     restart_with([beacon("D", eight_names)])
-    expect hear_name("N8", "11:00:00", -9) == "OK\n"
+    expect hear("11:00:00", "N8", listener: "EM10", signal: -9) == "OK\n"
   })
 }
 
@@ -683,7 +672,7 @@ test "a miscopied cursor gives the first page of past openings again" {
 test "a miscopied cursor gives the first page of current openings again" {
   with_server(() => {
     noon = "2027-03-04T12:00:00Z"
-    for n in 0..10 { expect send("REPORT JO6{n} A 20m {noon} -12") == "OK\n" }
+    for n in 0..10 { expect hear("12:00:00", listener: "JO6{n}") == "OK\n" }
     expect_two_pages("CURRENT", List.filled_by(10, n => "FN31 JO6{n} 20m {noon} {noon} 0 1 -12\n"))
   })
 }
@@ -761,20 +750,20 @@ fn logged_errors(since: scenarios.Checkpoint) -> List<Text> {
 
 test "a stop in the middle of a burst logs no error, and each report still counts once" {
   with_server(() => {
-    reports = List.filled_by(10, n => "REPORT IO91 A 20m 2027-03-04T11:0{n}:00Z -12")
+    times = List.filled_by(10, minute => "11:0{minute}:00")
     since = checkpoint()
     (replies, _) = simulate(
       only: [],
       () => tasks.all(
-        () => tasks.map_index(10, n => send(reports[n], "relay-{n}")),
+        () => tasks.map_index(10, n => hear(times[n], client: "relay-{n}")),
         () => send_sigterm(),
       ),
     )
     expect since.exit_codes() == [0] and logged_errors(since) == []
 
     start([])
-    for n, report in reports {
-      again = send(report)
+    for n, time in times {
+      again = hear(time)
       expect again == "DUPLICATE\n" or (again == "OK\n" and replies[n] != "OK\n")
     }
 
@@ -800,7 +789,7 @@ test "whatever a stop catches, an error is logged only for a failure of the disk
     (replies, _) = simulate(
       only: [],
       () => tasks.all(
-        () => tasks.map_index(requests.size, n => send(requests[n].pad_end(1_200), "client-{n}")),
+        () => tasks.map_index(requests.size, n => ask(requests[n], "client-{n}")),
         () => send_sigterm(),
       ),
     )

@@ -1,5 +1,7 @@
 // What the scenes share. A scene runs the real main on a simulated network, disk and clock.
-import server/scenarios { day, move_clock, send_sigterm, start, write_file }
+import server/scenarios {
+  day, move_clock, send_sigterm, start, udp_connect_to, write_bytes, write_file,
+}
 import ../main
 
 // Returns an entry for the list of beacons. `former_names` is in JSON, and no value is checked, so
@@ -47,4 +49,27 @@ pub fn restart_with(beacons: [Text]) {
   send_sigterm()
   list_beacons(beacons)
   start([])
+}
+
+// Returns the reply, which is empty if none arrives within a second.
+pub fn send(request: Str, client: Str = "client") -> Text {
+  udp_connect_to(client, 8090)
+  write_bytes(client, request, 1s).bytes().utf8_lossy()
+}
+
+// Sends a report of this time on the scene's first day.
+pub fn hear(
+  time: Str,
+  name: Str = "A",
+  listener: Str = "IO91",
+  band: Str = "20m",
+  signal: Int = -12,
+  client: Str = "client",
+) -> Text {
+  send("REPORT {listener} {name} {band} 2027-03-04T{time}Z {signal}", client)
+}
+
+// Pads the query, and sends it.
+pub fn ask(query: Str, client: Str = "client") -> Text {
+  send(query + " ".repeat(1_200 - query.size), client)
 }
