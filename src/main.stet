@@ -15,7 +15,7 @@ import ./beacons
 import ./openings
 import ./quota { PerMinute }
 import ./seen
-import ./state { database }
+import ./state { State, database }
 import ./talk
 import ./timers
 
@@ -62,6 +62,11 @@ fn run(address: net.Address, settings: talk.Settings) {
 // The exit code is 2 for a bad setting, 3 if the data is in use, 4 if it's damaged, and 1 for any
 // other failure.
 pub fn main() {
+  start_up(_ => {})
+}
+
+// Tests use `prepare_store` to make reads fail.
+fn start_up(prepare_store: fn(edit saved_state_disk.OpenStore<State>)) {
   system.private_file_modes()  // The data holds the hash key, which other users mustn't read.
   options = cli.read<Options>("collector")
   network = beacons.load(options.beacons.path())
@@ -72,7 +77,9 @@ pub fn main() {
   // most, whose index keys are more than the store's usual limit.
   store_options = saved_state.Options { max_change_bytes: system.no_limit }
   with Log = logging.JsonLogger.new() {
-    with saved_state.Store = saved_state_disk.open_in(database, data, store_options) {
+    var opened = saved_state_disk.open_in(database, data, store_options)
+    prepare_store(edit opened)
+    with saved_state.Store = take opened {
       database.upkeep().run(() => run(options.listen, settings))
     }
   }

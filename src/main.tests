@@ -350,15 +350,7 @@ test "a report that can't be saved is logged as an error, and can be sent again"
 
 // Runs the server on a store that can't read any key that has the text in UNREADABLE.
 fn main_with_failing_reads() -> u8 {
-  {
-    options = cli.read<Options>("collector")
-    var opened = saved_state_disk.open_in(database, "data")
-    if Env.get("UNREADABLE") is some(text) { opened.fail_reads(text) }
-    settings = talk.Settings { network: beacons.load("beacons.json"), per_minute: 1_000 }
-    with Log = logging.JsonLogger.new(), saved_state.Store = edit opened {
-      database.upkeep().run(() => run(options.listen, settings))
-    }
-  } catch _ {
+  start_up(opened => if Env.get("UNREADABLE") is some(text) { opened.fail_reads(text) }) catch _ {
     return 1
   }
 
