@@ -8,192 +8,10 @@ import server/scenarios {
   set_disk_fault, start, start_command, udp_connect_to, wait, write_bytes, write_file,
 }
 import ./scenes/helpers {
-  arguments, ask, beacon, hear, send, list_beacons, restart_with, with_server,
+  arguments, ask, beacon, with_four_openings, hear, send, list_beacons, restart_with, with_server,
 }
-import ./slips
 
 with scenarios
-
-test "an opening is current while it's heard, and past after two silent cycles" {
-  with_server(() => {
-    expect ask("CURRENT") == "OK 0\n"
-    expect hear("11:59:00") == "OK\n"
-    expect hear("12:00:00", signal: -7) == "OK\n"
-    opening = "OK 1\nFN31 IO91 20m 2027-03-04T11:59:00Z 2027-03-04T12:00:00Z 60 2 -7\n"
-    expect ask("CURRENT") == opening and ask("CURRENT FN31 IO91 20m") == opening
-    expect ask("CURRENT IO91 FN31 20m") == "OK 0\n" and ask("PAST") == "OK 0\n"
-
-    wait(2m)  // A reception in this second would still continue it.
-    expect ask("CURRENT") == opening
-    wait(1s)
-    expect ask("PAST") == opening and ask("PAST FN31 IO91 20m") == opening
-    expect ask("CURRENT") == "OK 0\n"
-  })
-}
-
-test "a long list comes in pages" {
-  with_server(() => {
-    for minute in 30..60 by 3 { expect hear("00:{minute}:00") == "OK\n" }
-    query = each("PAST", "PAST FN31 IO91 20m")
-    first = ask(query)
-    some(cursor) = first.lines().last()?.strip_prefix("MORE ") else panic("there's a second page")
-    expect first.starts_with("OK 8\nFN31 IO91 20m 2027-03-04T00:57:00Z")
-    expect ask("{query} AFTER {cursor}") == """
-      OK 2
-      FN31 IO91 20m 2027-03-04T00:33:00Z 2027-03-04T00:33:00Z 0 1 -12
-      FN31 IO91 20m 2027-03-04T00:30:00Z 2027-03-04T00:30:00Z 0 1 -12
-
-      """
-  })
-}
-
-test "a cursor that's unknown, or is from another list, gives the first page" {
-  with_server(() => {
-    for minute in 30..60 by 3 { expect hear("00:{minute}:00") == "OK\n" }
-    expect hear("11:00:00", listener: "IO92") == "OK\n"
-    expect hear("12:00:00", listener: "IO92") == "OK\n"
-    some(other) = ask("PAST FN31 IO91 20m")
-        .lines()
-        .last()
-        ?.strip_prefix("MORE ")
-        .map(it => Text(it))
-      else panic("there's a second page")
-    for query in ["PAST", "PAST FN31 IO92 20m", "CURRENT", "CURRENT FN31 IO92 20m"] {
-      first = ask(query)
-      expect first.contains("FN31 IO92 20m")
-      for cursor in [other, "x", "é", "A".repeat(1_100)] {
-        expect ask("{query} AFTER {cursor}") == first
-      }
-    }
-  })
-}
-
-// The past openings of `with_four_openings`, in the order that they're listed.
-const overnight = "JO62 IO91 20m 2027-03-01T23:00:00Z 2027-03-02T00:45:00Z 6300 2 -12\n"
-const afternoon = "FN31 IO91 20m 2027-03-01T13:00:00Z 2027-03-01T13:00:00Z 0 1 -7\n"
-const on_40m = "FN31 JN58 40m 2027-03-01T09:00:00Z 2027-03-01T09:10:00Z 600 2 -1\n"
-const morning = "FN31 IO91 20m 2027-03-01T08:30:00Z 2027-03-01T10:15:00Z 6300 2 -4\n"
-
-fn with_four_openings(scene: fn()) {
-  beacons = [
-    beacon("A", cycle_seconds: 3_600),
-    beacon("B", band: "40m", cycle_seconds: 3_600),
-    beacon("C", square: "JO62", cycle_seconds: 3_600),
-  ]
-  with_server(beacons, () => {
-    for report in [
-      "IO91 A 20m 2027-03-01T08:30:00Z -10",
-      "IO91 A 20m 2027-03-01T10:15:00Z -4",
-      "IO91 A 20m 2027-03-01T13:00:00Z -7",
-      "IO91 C 20m 2027-03-01T23:00:00Z -15",
-      "IO91 C 20m 2027-03-02T00:45:00Z -12",
-      "JN58 B 40m 2027-03-01T09:00:00Z -3",
-      "JN58 B 40m 2027-03-01T09:10:00Z -1",
-    ] {
-      expect send("REPORT {report}") == "OK\n"
-    }
-
-    scene()
-  })
-}
-
-test "a list can be narrowed to a square, a band or a stretch of time" {
-  with_four_openings(() => {
-    expect ask("PAST") == "OK 4\n{overnight}{afternoon}{on_40m}{morning}"
-    expect ask("PAST * * *") == ask("PAST")
-    expect ask("PAST * io91wm *") == "OK 3\n{overnight}{afternoon}{morning}"
-    expect ask("PAST FN31 * *") == "OK 3\n{afternoon}{on_40m}{morning}"
-    expect ask("PAST * * 40m") == "OK 1\n{on_40m}"
-    expect ask("PAST SINCE 2027-03-01T09:00:00Z UNTIL 2027-03-01T23:00:00Z")
-      == "OK 2\n{afternoon}{on_40m}"
-    expect ask("PAST SINCE 2027-03-02T00:00:00Z") == "OK 0\n"
-
-    expect hear("12:00:00", "B", band: "40m", signal: -9) == "OK\n"
-    expect ask("CURRENT * IO91 *")
-      == "OK 1\nFN31 IO91 40m 2027-03-04T12:00:00Z 2027-03-04T12:00:00Z 0 1 -9\n"
-    expect ask("CURRENT * * 20m") == "OK 0\n"
-  })
-}
-
-test "a total sums up the past openings that match, and a tie goes to the first listed" {
-  with_four_openings(() => {
-    hours = "HOURS 2700{" 0".repeat(7)} 1800 3600 900{" 0".repeat(12)} 3600\n"
-    expect ask("TOTAL * IO91 *") == "OK 3 12600 5\nLONGEST {overnight}{hours}"
-    expect ask("TOTAL JO62 * * UNTIL 2027-03-02T00:00:00Z")
-      == "OK 1 6300 2\nLONGEST {overnight}HOURS 2700{" 0".repeat(22)} 3600\n"
-
-    expect hear("12:00:00", "B", band: "40m", signal: -9) == "OK\n"  // This one is current.
-    expect ask("TOTAL * * 40m").starts_with("OK 1 600 2\nLONGEST {on_40m}")
-  })
-}
-
-test "a total follows a late report that joins two openings, even after a kill" {
-  with_four_openings(() => {
-    expect send("REPORT IO91 A 20m 2027-03-01T11:30:00Z -20") == "OK\n"
-    expect send("REPORT IO91 A 20m 2027-03-01T11:30:00Z -20") == "DUPLICATE\n"
-    kill()
-    start([])
-    path = each("FN31 IO91 20m", "FN31 IO91 *", "FN31 * 20m")
-    expect ask("TOTAL {path} SINCE 2027-03-01T12:00:00Z") == "OK 0 0 0\n"
-    expect ask("TOTAL {path}") == """
-      OK 1 16200 4
-      LONGEST FN31 IO91 20m 2027-03-01T08:30:00Z 2027-03-01T13:00:00Z 16200 4 -4
-      HOURS 0 0 0 0 0 0 0 0 1800 3600 3600 3600 3600 0 0 0 0 0 0 0 0 0 0 0
-
-      """
-  })
-}
-
-test "an opening of over a day adds to some hours twice" {
-  with_four_openings(() => {
-    for hour in 0..=26 by 2 {
-      time = "2027-03-0{1 + hour / 24}T{(hour % 24).zero_pad(2)}:30:00Z"
-      expect send("REPORT KP20 C 20m {time} -8") == "OK\n"
-    }
-
-    [head, _, hours] = ask("TOTAL * KP20 *").lines() else panic("a total has three lines")
-    expect head == "OK 1 93600 14" and hours == "HOURS 5400 7200 5400{" 3600".repeat(21)}"
-  })
-}
-
-// Follows the cursors, and returns the last reply.
-fn total(query: Str, client: Str) -> Text {
-  var request: Text = query
-  loop {
-    reply = ask(request, client)
-    cursor = reply.strip_prefix("MORE ") else return reply
-    request = "{query} AFTER {cursor}"
-  }
-}
-
-test "totals that take turns with each other, and with new reports, don't disturb each other" {
-  with_server(() => {
-    for i in 0..110 {
-      expect hear("{(i / 20).zero_pad(2)}:{(i % 20 * 3).zero_pad(2)}:00") == "OK\n"
-    }
-
-    replies = simulate(only: [], () => tasks.map_index(3, i => match i {
-      0 => total("TOTAL * IO91 *", "first")
-      1 => total("TOTAL SINCE 2027-03-04T00:10:00Z", "second")
-      else => hear("12:00:00", client: "relay")
-    }))
-
-    expect replies.map(it => Text(it.lines()[0])) == ["OK 110 0 110", "OK 106 0 106", "OK"]
-  })
-}
-
-test "a query's refusal names what's wrong with it" {
-  with_four_openings(() => {
-    expect ask("PAST SINCE yesterday") == "ERR time\n"
-    expect ask("CURRENT SINCE 2027-03-01T00:00:00Z") == "ERR syntax\n"
-    expect ask("PAST UNTIL 2027-03-02T00:00:00Z SINCE 2027-03-01T00:00:00Z") == "ERR syntax\n"
-    expect ask("TOTAL SINCE 2027-03-02T00:00:00Z UNTIL 2027-03-01T00:00:00Z") == "ERR time\n"
-    expect ask("TOTAL * IO91") == "ERR syntax\n"
-    expect send("TOTAL * IO91 *") == "ERR pad\n"
-    expect ask("PAST * IO* *") == "ERR square\n"
-    expect send("REPORT * A 20m 2027-03-04T12:00:00Z -3") == "ERR square\n"
-  })
-}
 
 test "a duplicate is dropped and logged, whoever relays it" {
   with_server(() => {
@@ -640,33 +458,6 @@ test "the server doesn't start with bad former names" {
     ([beacon("D", "null")], "former_names"),
   )
   expect_no_start(beacons, complaint)
-}
-
-// Expects these ten openings on two pages, and the first page again if its cursor is miscopied.
-fn expect_two_pages(query: Str, openings: [Text]) {
-  first = ask(query)
-  some(rest) = first.strip_prefix("OK 8\n{openings[..8].join("")}MORE ") else panic("{first}")
-  cursor = rest.trim_suffix("\n")
-  expect ask("{query} AFTER {cursor}") == "OK 2\n{openings[8..].join("")}"
-  expect ask("{query} AFTER {cursor[..cursor.size - 1]}") == first
-  for miscopied in slips.of(cursor, "8A") { expect ask("{query} AFTER {miscopied}") == first }
-}
-
-test "a miscopied cursor gives the first page of past openings again" {
-  with_server(() => {
-    times = List.filled_by(10, hour => "2027-03-04T0{hour}:00:00Z")
-    for time in times { expect send("REPORT EM10 A 20m {time} -12") == "OK\n" }
-    openings = times.reversed().map(time => "FN31 EM10 20m {time} {time} 0 1 -12\n")
-    expect_two_pages(each("PAST * EM10 *", "PAST FN31 EM10 20m"), openings)
-  })
-}
-
-test "a miscopied cursor gives the first page of current openings again" {
-  with_server(() => {
-    noon = "2027-03-04T12:00:00Z"
-    for n in 0..10 { expect hear("12:00:00", listener: "JO6{n}") == "OK\n" }
-    expect_two_pages("CURRENT", List.filled_by(10, n => "FN31 JO6{n} 20m {noon} {noon} 0 1 -12\n"))
-  })
 }
 
 test "a reply goes only to a request, and only if it's no longer" {

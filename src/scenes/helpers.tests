@@ -73,3 +73,32 @@ pub fn hear(
 pub fn ask(query: Str, client: Str = "client") -> Text {
   send(query + " ".repeat(1_200 - query.size), client)
 }
+
+// The past openings of `with_four_openings`, in the order that they're listed.
+pub const overnight = "JO62 IO91 20m 2027-03-01T23:00:00Z 2027-03-02T00:45:00Z 6300 2 -12\n"
+pub const afternoon = "FN31 IO91 20m 2027-03-01T13:00:00Z 2027-03-01T13:00:00Z 0 1 -7\n"
+pub const on_40m = "FN31 JN58 40m 2027-03-01T09:00:00Z 2027-03-01T09:10:00Z 600 2 -1\n"
+pub const morning = "FN31 IO91 20m 2027-03-01T08:30:00Z 2027-03-01T10:15:00Z 6300 2 -4\n"
+
+pub fn with_four_openings(scene: fn()) {
+  beacons = [
+    beacon("A", cycle_seconds: 3_600),
+    beacon("B", band: "40m", cycle_seconds: 3_600),
+    beacon("C", square: "JO62", cycle_seconds: 3_600),
+  ]
+  with_server(beacons, () => {
+    for report in [
+      "IO91 A 20m 2027-03-01T08:30:00Z -10",
+      "IO91 A 20m 2027-03-01T10:15:00Z -4",
+      "IO91 A 20m 2027-03-01T13:00:00Z -7",
+      "IO91 C 20m 2027-03-01T23:00:00Z -15",
+      "IO91 C 20m 2027-03-02T00:45:00Z -12",
+      "JN58 B 40m 2027-03-01T09:00:00Z -3",
+      "JN58 B 40m 2027-03-01T09:10:00Z -1",
+    ] {
+      expect send("REPORT {report}") == "OK\n"
+    }
+
+    scene()
+  })
+}
