@@ -1,8 +1,13 @@
 // What the scenes share. A scene runs the real main on a simulated network, disk and clock.
+import server/saved_state
+import server/saved_state_disk
+import server/store
 import server/scenarios {
-  day, move_clock, send_sigterm, start, udp_connect_to, write_bytes, write_file,
+  day, main_host, move_clock, send_sigterm, start, udp_connect_to, write_bytes, write_file,
 }
 import ../main
+import ../seen
+import ../state { database }
 
 // Returns an entry for the list of beacons. `former_names` is in JSON, and no value is checked, so
 // that a test can write a bad entry.
@@ -100,5 +105,15 @@ pub fn with_four_openings(scene: fn()) {
     }
 
     scene()
+  })
+}
+
+// Stops the server, and returns where it has stored each report that it remembers.
+pub fn stop_and_list_buckets(folder: Path) -> List<seen.BucketKey> {
+  send_sigterm()
+  main_host().run_function(() => {
+    with saved_state.Store = saved_state_disk.open_in(database, folder) {
+      store.read_state(database.state(), saved => saved.seen.buckets.all().keys())
+    }
   })
 }
