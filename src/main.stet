@@ -66,7 +66,7 @@ pub fn main() {
 }
 
 // Tests use `prepare_store` to make reads fail.
-fn start_up(prepare_store: fn(edit saved_state_disk.OpenStore<State>)) {
+pub fn start_up(prepare_store: fn(edit saved_state_disk.OpenStore<State>)) {
   system.private_file_modes()  // The data holds the hash key, which other users mustn't read.
   options = cli.read<Options>("collector")
   network = beacons.load(options.beacons.path())

@@ -117,3 +117,7 @@ pub fn stop_and_list_buckets(folder: Path) -> List<seen.BucketKey> {
     }
   })
 }
+
+pub fn logged_errors(since: scenarios.Checkpoint) -> List<Text> {
+  since.log_lines().filter(line => line.contains(`"level":"error"`))
+}
