@@ -50,6 +50,16 @@ test "the server doesn't start with bad former names" {
   expect_no_start(beacons, complaint)
 }
 
+test "a second server can't take the first one's data or its port" {
+  with_four_openings(() => {
+    past = ask("PAST")
+    (flags, exit_code) =
+      each(("--listen 0.0.0.0:8091", 3), ("--listen 0.0.0.0:8090 --data other", 1))
+    expect start_command("--beacons beacons.json {flags}").wait_for_exit(1m) == exit_code
+    expect ask("PAST") == past
+  })
+}
+
 test "SIGTERM stops the server cleanly" {
   with_server(() => {
     expect hear("12:00:00") == "OK\n"

@@ -1,6 +1,6 @@
 // When an opening is closed, and what the log says about it.
 import server/scenarios { becomes_true, checkpoint, power_loss, start, wait }
-import ./helpers { hear, with_server }
+import ./helpers { ask, beacon, hear, restart_with, with_server }
 
 with scenarios
 
@@ -55,5 +55,16 @@ test "a late report that shows there was no silence revises a closed opening" {
     [revised, closed] = since.log_lines() else panic("two lines are logged")
     expect revised.contains("opening revised")
     expect closed.contains("opening closed") and closed.contains("to 2027-03-04T12:02:00")
+  })
+}
+
+test "a cycle that was listed too long still holds its opening open after it's corrected" {
+  with_server(() => {
+    restart_with([beacon("A", cycle_seconds: 86_400)])
+    expect hear("10:00:00", listener: "JO60") == "OK\n"
+    restart_with([beacon("A", cycle_seconds: 60)])
+    expect hear("11:00:00", listener: "JO60") == "OK\n"
+    expect ask("CURRENT * JO60 *")
+      == "OK 1\nFN31 JO60 20m 2027-03-04T10:00:00Z 2027-03-04T11:00:00Z 3600 2 -12\n"
   })
 }

@@ -42,6 +42,16 @@ test "a total counts toward the quota" {
   })
 }
 
+test "a refused request counts toward the quota, unless it can't be read" {
+  with_server(flags: ["--per-minute", "2"], () => {
+    for _ in 0..5 { expect send("REPORT IO91 A") == "ERR syntax\n" }
+    expect hear("12:00:00", "Z") == "ERR beacon\n"
+    expect send("TOTAL * * *") == "ERR pad\n"
+    expect hear("12:00:00") == "ERR busy\n"
+    expect send("REPORT IO91 A") == "ERR syntax\n"
+  })
+}
+
 // Asks from a new port of this machine.
 fn ask_from(machine: Str, query: Str) -> Text {
   host(machine).run_function(() => {

@@ -53,3 +53,11 @@ test "a query's refusal names what's wrong with it" {
     expect send("REPORT * A 20m 2027-03-04T12:00:00Z -3") == "ERR square\n"
   })
 }
+
+test "a leap second counts as the second after it, and is refused where there can't be one" {
+  with_server(() => {
+    expect ask("PAST SINCE 2027-01-01T00:00:00Z UNTIL 2026-12-31T23:59:60Z") == "OK 0\n"
+    expect ask("PAST SINCE 2026-12-31T23:59:60Z UNTIL 2026-12-31T23:59:59Z") == "ERR time\n"
+    expect send("REPORT IO91 A 20m 2027-03-03T23:59:60Z -12") == "ERR time\n"
+  })
+}

@@ -1,7 +1,7 @@
 // Long lists, and the cursors that lead through them.
-import server/scenarios
+import server/scenarios { kill, start }
 import ../slips
-import ./helpers { ask, hear, send, with_server }
+import ./helpers { ask, hear, with_server }
 
 with scenarios
 
@@ -42,6 +42,40 @@ test "a cursor that's unknown, or is from another list, gives the first page" {
   })
 }
 
+// Has EM10 hear A at each hour up to 09:00, and returns those openings as PAST lists them.
+fn hear_ten_openings() -> List<Text> {
+  hours = List.filled_by(10, hour => "0{hour}:00:00")
+  for time in hours { expect hear(time, listener: "EM10") == "OK\n" }
+  hours.reversed().map(time => "FN31 EM10 20m 2027-03-04T{time}Z 2027-03-04T{time}Z 0 1 -12\n")
+}
+
+test "a cursor keeps its text, and works after a kill and in another spelling of its query" {
+  with_server(() => {
+    openings = hear_ten_openings()
+    (query, respelled, cursor) = each(
+      ("PAST", "PAST * * *", "33:3876904462:past/all/FN31/EM10/20m/1804125600"),
+      ("PAST * EM10 *", "PAST * em10xx *", "38:649930228:past/*,EM10,*/FN31/EM10/20m/1804125600"),
+      (
+        "PAST FN31 EM10 20m",
+        "PAST fn31 em10 20M",
+        "33:2150335745:past/one/FN31/EM10/20m/1804125600",
+      ),
+    )
+    expect ask(query) == "OK 8\n{openings[..8].join("")}MORE {cursor}\n"
+
+    kill()
+    start([])
+    expect ask("{respelled} AFTER {cursor}") == "OK 2\n{openings[8..].join("")}"
+  })
+}
+
+test "a cursor that has a space in it, or is left out, is refused" {
+  with_server(() => {
+    expect ask("PAST AFTER 33:3876904462:past all/FN31/EM10/20m/1804125600") == "ERR syntax\n"
+    expect ask("PAST AFTER") == "ERR syntax\n"
+  })
+}
+
 // Expects these ten openings on two pages, and the first page again if its cursor is miscopied.
 fn expect_two_pages(query: Str, openings: [Text]) {
   first = ask(query)
@@ -54,9 +88,7 @@ fn expect_two_pages(query: Str, openings: [Text]) {
 
 test "a miscopied cursor gives the first page of past openings again" {
   with_server(() => {
-    times = List.filled_by(10, hour => "2027-03-04T0{hour}:00:00Z")
-    for time in times { expect send("REPORT EM10 A 20m {time} -12") == "OK\n" }
-    openings = times.reversed().map(time => "FN31 EM10 20m {time} {time} 0 1 -12\n")
+    openings = hear_ten_openings()
     expect_two_pages(each("PAST * EM10 *", "PAST FN31 EM10 20m"), openings)
   })
 }
