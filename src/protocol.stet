@@ -7,19 +7,21 @@ import ./report { Report, Second }
 // This fits in one packet on any ordinary network.
 pub const max_datagram_size = 1_200
 
-pub type Request =
-  | report(Report)
-  | query(Query)
-  | total(Query)  // It asks for the total of what this query lists.
+pub type Request = report(Report) | question(Question)
+
+// It asks for a page of the query's list, or for the total of that list.
+pub data Question { query: Query, form: Form = :list }
+
+pub type Form = list | total
 
 // Returns none for a datagram that isn't a request at all.
 pub fn parse(datagram: [u8]) -> Request? fails Refusal {
   words = (try datagram.utf8()).words().list()
   match words {
     ["REPORT", ..] => :report(parse_report(words[1..]))
-    ["CURRENT", ..] => :query(parse_query(:current, words[1..]))
-    ["PAST", ..] => :query(parse_query(:past, words[1..]))
-    ["TOTAL", ..] => :total(parse_query(:past, words[1..]))
+    ["CURRENT", ..] => :question(parse_question(:list, :current, words[1..]))
+    ["PAST", ..] => :question(parse_question(:list, :past, words[1..]))
+    ["TOTAL", ..] => :question(parse_question(:total, :past, words[1..]))
     else => none
   }
 }
@@ -35,7 +37,7 @@ fn parse_report(words: [Str]) -> Report fails Refusal {
   }
 }
 
-fn parse_query(tense: Tense, words: [Str]) -> Query fails Refusal {
+fn parse_question(form: Form, tense: Tense, words: [Str]) -> Question fails Refusal {
   (path, parts) = match words {
     [] | ["SINCE" | "UNTIL" | "AFTER", ..] => (("*", "*", "*"), words)
     [from, to, band, ..] => ((from, to, band), words[3..])
@@ -47,12 +49,14 @@ fn parse_query(tense: Tense, words: [Str]) -> Query fails Refusal {
   (cursor, rest) = cut_part("AFTER", after_until)
   has_window = since is not none or until is not none
   if not rest.is_empty() or (tense is :current and has_window) { fail :syntax }
-  Query {
+  query = Query {
     tense,
     pattern: parse_pattern(path.0, path.1, path.2),
     window: parse_window(since, until),
     cursor: cursor else "",
   }
+
+  Question { query, form }
 }
 
 // Returns the keyword's value, if the words begin with those two, and the words that are left.

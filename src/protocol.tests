@@ -26,24 +26,29 @@ test "a refusal names the part that's wrong" {
   expect parse("REPORT IO91 A 20m 2027-03-01T09:00:00Z 0 0") fails :syntax
 }
 
+fn question_of(line: Str) -> Question {
+  some(:question(parsed)) = parse(line) else panic("the line is a question")
+  parsed
+}
+
 test "a query may name a channel and a cursor" {
   pattern = Pattern { from: "FN31", to: "IO91", band: "20m" }
-  expect parse("CURRENT   ") == :query(Query { tense: :current })
-  expect parse("PAST AFTER x") == :query(Query { tense: :past, cursor: "x" })
-  expect parse("PAST fn31 IO91wm 20M") == :query(Query { tense: :past, pattern })
-  expect parse("PAST FN31 IO91 20m AFTER x") == :query(Query { tense: :past, pattern, cursor: "x" })
+  expect question_of("CURRENT   ") == Question { query: Query { tense: :current } }
+  expect question_of("PAST AFTER x") == Question { query: Query { tense: :past, cursor: "x" } }
+  expect question_of("PAST fn31 IO91wm 20M") == Question { query: Query { tense: :past, pattern } }
+  expect question_of("PAST FN31 IO91 20m AFTER x")
+    == Question { query: Query { tense: :past, pattern, cursor: "x" } }
   expect parse("PAST FN31 IO91") fails :syntax
   expect parse("PAST FN31 IO9 20m") fails :square
 }
 
 test "a star matches all in a query, and is refused in a report" {
   expect parse("PAST * * *") == parse("PAST")
-  expect parse("PAST * io91wm *") == :query(Query { tense: :past, pattern: Pattern { to: "IO91" } })
-  expect parse("CURRENT FN31 * 20m AFTER x") == :query(Query {
-    tense: :current,
-    pattern: Pattern { from: "FN31", band: "20m" },
-    cursor: "x",
-  })
+  expect question_of("PAST * io91wm *")
+    == Question { query: Query { tense: :past, pattern: Pattern { to: "IO91" } } }
+  expect question_of("CURRENT FN31 * 20m AFTER x") == Question {
+    query: Query { tense: :current, pattern: Pattern { from: "FN31", band: "20m" }, cursor: "x" },
+  }
 
   expect parse("PAST * IO* *") fails :square
   expect parse("PAST * * **") fails :band
@@ -53,10 +58,7 @@ test "a star matches all in a query, and is refused in a report" {
   expect parse("REPORT IO91 A * 2027-03-04T12:00:00Z -3") fails :band
 }
 
-fn window_of(words: Str) -> Window {
-  some(:query(query)) = parse("PAST {words}") else panic("the line is a query")
-  query.window
-}
+fn window_of(words: Str) -> Window { question_of("PAST {words}").query.window }
 
 test "a window's times are read as in a report, and may be of any age" {
   path = each("", "* IO91 *", "FN31 IO91 since")

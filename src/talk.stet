@@ -9,8 +9,8 @@ import server/saved_state
 import server/store
 import ./beacons { Beacons }
 import ./events
-import ./protocol
-import ./queries { Query }
+import ./protocol { Question }
+import ./queries
 import ./quota { PerMinute }
 import ./refusal { Refusal }
 import ./report { Report }
@@ -72,9 +72,8 @@ fn reply_to(settings: Settings, datagram: Datagram) -> Text? {
     match request {
       // A change that reads a damaged row doesn't fail, but stops its task. So it has its own.
       :report(report) => some(tasks.isolated(() => record(settings.network, report)))
-      :query(_) | :total(_) if datagram.bytes.size < protocol.max_datagram_size => fail Refusal.pad
-      :query(query) => some(answer(query))
-      :total(query) => some(answer_total(query))
+      :question(_) if datagram.bytes.size < protocol.max_datagram_size => fail Refusal.pad
+      :question(question) => some(answer(question))
     }
   } catch e {
     refusal: Refusal = match e {
@@ -142,17 +141,20 @@ fn record(network: Beacons, report: Report) -> Text {
   }
 }
 
-fn answer(query: Query) -> Text {
-  // It's this query that's answered, and by the clock.
-  claim before queries.answer(_, asked, at, _) { asked == query and Clock.now returned at }
+fn answer(question: Question) -> Text {
+  // It's this question that's answered, and by the clock.
+  claim before queries.answer(_, query, at, _) {
+    question == Question { query, form: :list } and Clock.now returned at
+  }
 
+  claim before totals.answer(_, query, at, _) {
+    question == Question { query, form: :total } and Clock.now returned at
+  }
+
+  Question { query, form } = question
   now = Clock.now()
-  store.read_state(database.state(), state => queries.answer(state.openings, query, now))
-}
-
-fn answer_total(query: Query) -> Text {
-  claim before totals.answer(_, asked, at, _) { asked == query and Clock.now returned at }
-
-  now = Clock.now()
-  store.read_state(database.state(), state => totals.answer(state.openings, query, now))
+  store.read_state(database.state(), state => match form {
+    :list => queries.answer(state.openings, query, now)
+    :total => totals.answer(state.openings, query, now)
+  })
 }
