@@ -10,7 +10,11 @@ pub const max_datagram_size = 1_200
 pub type Request = report(Report) | question(Question)
 
 // It asks for a page of the query's list, or for the total of that list.
-pub data Question { query: Query, form: Form = :list }
+pub data Question {
+  query: Query,
+  form: Form = :list,
+  cursor: Text = "",  // The first request's is empty.
+}
 
 pub type Form = list | total
 
@@ -53,10 +57,9 @@ fn parse_question(form: Form, tense: Tense, words: [Str]) -> Question fails Refu
     tense,
     pattern: parse_pattern(path.0, path.1, path.2),
     window: parse_window(since, until),
-    cursor: cursor else "",
   }
 
-  Question { query, form }
+  Question { query, form, cursor: cursor else "" }
 }
 
 // Returns the keyword's value, if the words begin with those two, and the words that are left.

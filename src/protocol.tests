@@ -34,10 +34,10 @@ fn question_of(line: Str) -> Question {
 test "a query may name a channel and a cursor" {
   pattern = Pattern { from: "FN31", to: "IO91", band: "20m" }
   expect question_of("CURRENT   ") == Question { query: Query { tense: :current } }
-  expect question_of("PAST AFTER x") == Question { query: Query { tense: :past, cursor: "x" } }
+  expect question_of("PAST AFTER x") == Question { query: Query { tense: :past }, cursor: "x" }
   expect question_of("PAST fn31 IO91wm 20M") == Question { query: Query { tense: :past, pattern } }
   expect question_of("PAST FN31 IO91 20m AFTER x")
-    == Question { query: Query { tense: :past, pattern, cursor: "x" } }
+    == Question { query: Query { tense: :past, pattern }, cursor: "x" }
   expect parse("PAST FN31 IO91") fails :syntax
   expect parse("PAST FN31 IO9 20m") fails :square
 }
@@ -47,7 +47,8 @@ test "a star matches all in a query, and is refused in a report" {
   expect question_of("PAST * io91wm *")
     == Question { query: Query { tense: :past, pattern: Pattern { to: "IO91" } } }
   expect question_of("CURRENT FN31 * 20m AFTER x") == Question {
-    query: Query { tense: :current, pattern: Pattern { from: "FN31", band: "20m" }, cursor: "x" },
+    query: Query { tense: :current, pattern: Pattern { from: "FN31", band: "20m" } },
+    cursor: "x",
   }
 
   expect parse("PAST * IO* *") fails :square

@@ -1,10 +1,10 @@
 // Which openings are current, and how long past ones lasted.
 import time
-import server/store { Page }
+import server/store
 import ./cursors
 import ./openings { Channel, Id, Opening, Openings }
 import ./pattern { Pattern }
-import ./report { Band, Second, Square }
+import ./report { Second }
 
 pub type Tense = current | past
 
@@ -15,7 +15,11 @@ pub data Query {
   tense: Tense,
   pattern: Pattern = Pattern {},
   window: Window = Window {},  // Only a query about the past narrows this.
-  cursor: Text = "",           // The first page's is empty.
+}
+
+pub data Page {
+  items: List<(Id, Opening)>,
+  goes_on_after: Id? = none,  // If there may be more, this is the last opening that it looked at.
 }
 
 // This many of the longest lines fit in a datagram, along with a cursor.
@@ -43,31 +47,37 @@ fn Window.has(self, time: Second) -> Bool {
 }
 
 // Whether it asks about this opening's path, band and time.
-fn Query.covers(self, id: Id) -> Bool { @pattern.matches(id.0) and @window.has(id.1) }
+pub fn Query.covers(self, id: Id) -> Bool { @pattern.matches(id.0) and @window.has(id.1) }
 
-// Returns the reply to a query. Only tests pass a `reach`.
-pub fn answer(openings: Openings, query: Query, now: Moment, reach: Reach = max_reach) -> Text {
+// Returns the reply to a request for a page of this query's list. Only tests pass a `reach`.
+pub fn answer(
+  openings: Openings,
+  query: Query,
+  cursor: Str,
+  now: Moment,
+  reach: Reach = max_reach,
+) -> Text {
   // It reads just the one page.
   claim never uses store.DiskReads except [find]
   claim find.calls.size <= 1
 
-  rest = Query { ..query, cursor: cursors.unseal(query.cursor) else "" }
-  page = find(openings, rest, now, reach)
+  page = find(openings, query, cursors.parse_list(query, cursor), now, reach)
   var reply = "OK {page.items.size}\n"
   for (id, opening) in page.items { reply.add(line(id, opening)) }
-  if page.next is some(cursor) { reply.add("MORE {cursors.seal(cursor)}\n") }
+  if page.goes_on_after is some(last) { reply.add("MORE {cursors.for_list(query, last)}\n") }
   reply
 }
 
-// A page ends when it has `size` openings, or when it has looked through `reach` of them. The
-// cursors that this takes and gives aren't sealed, so they mustn't come from a client or go to one.
+// Returns the page that follows the opening `after`, or the first page if that's none. A page ends
+// when it has `size` openings, or when it has looked through `reach` of them.
 pub fn find(
   openings: Openings,
   query: Query,
+  after: Id?,
   now: Moment,
   reach: Reach = max_reach,
   size: Reach = page_size,
-) -> Page<(Id, Opening)> {
+) -> Page {
   // However many openings there are, it reads just a few. The two other exceptions are the
   // library's own halves of `Iter.next`, which the second claim rules out.
   claim never uses store.DiskReads except [
@@ -93,12 +103,12 @@ pub fn find(
   }
 
   // The extra one shows whether there are more.
-  rows = candidates(openings, query, now, reach + 1)
+  rows = candidates(openings, query, after, now, reach + 1)
   var items = List<(Id, Opening)>()
   for at, (id, opening) in rows {
     is_listed = query.covers(id) and tense_of(id, opening, now) == query.tense
     if at == reach or (is_listed and items.size == size) {
-      return Page { items, next: query.cursor_after(rows[at - 1].0) }
+      return Page { items, goes_on_after: rows[at - 1].0 }
     }
 
     if is_listed { items.push((id, opening)) }
@@ -107,28 +117,40 @@ pub fn find(
   Page { items }
 }
 
-// Returns the next openings after the cursor that might be in the list. Current openings are in
+// Returns the next openings that might be in the list. Current openings are in
 // order of channel, and past ones have the latest to begin first.
-fn candidates(openings: Openings, query: Query, now: Moment, count: Size) -> List<(Id, Opening)> {
+fn candidates(
+  openings: Openings,
+  query: Query,
+  after: Id?,
+  now: Moment,
+  count: Size,
+) -> List<(Id, Opening)> {
   claim every (id, opening) in result { openings.rows.row(id) == opening }
 
   match (query.tense, query.pattern.channel()) {
-    (:current, _) => read_unclosed(openings, query, count)
-    (:past, none) => read_latest(openings, query, now, count)
-    (:past, some(channel)) => read_latest_on(channel, openings, query, count)
+    (:current, _) => read_unclosed(openings, query, after, count)
+    (:past, none) => read_latest(openings, query, after, now, count)
+    (:past, some(channel)) => read_latest_on(channel, openings, query, after, count)
   }
 }
 
-fn read_unclosed(openings: Openings, query: Query, count: Size) -> List<(Id, Opening)> {
+fn read_unclosed(openings: Openings, query: Query, after: Id?, count: Size) -> List<(Id, Opening)> {
   claim every (id, opening) in result { openings.rows.row(id) == opening }
 
   key = Pattern { ..query.pattern, from: none }.key()
   from: Text = query.pattern.from else ""
   walk = openings.rows.all_by(it => it.unclosed).with_prefix((key, from))
-  read_first(walk.after(query.last_id().map(id => (key, id.0, id.1))), count)
+  read_first(walk.after(after.map(id => (key, id.0, id.1))), count)
 }
 
-fn read_latest(openings: Openings, query: Query, now: Moment, count: Size) -> List<(Id, Opening)> {
+fn read_latest(
+  openings: Openings,
+  query: Query,
+  after: Id?,
+  now: Moment,
+  count: Size,
+) -> List<(Id, Opening)> {
   claim every (id, opening) in result { openings.rows.row(id) == opening }
 
   // Usually every past opening has been closed, so the full list needn't look at current ones.
@@ -144,13 +166,14 @@ fn read_latest(openings: Openings, query: Query, now: Moment, count: Size) -> Li
   key = query.pattern.key()
   Window { since, until } = query.window
   walk = index.under(key).from((key, since)).before(until.map(time => (key, time)))
-  read_first(walk.before(query.last_id().map(id => (key, id.1, id.0))).reversed(), count)
+  read_first(walk.before(after.map(id => (key, id.1, id.0))).reversed(), count)
 }
 
 fn read_latest_on(
   channel: Channel,
   openings: Openings,
   query: Query,
+  after: Id?,
   count: Size,
 ) -> List<(Id, Opening)> {
   claim every (id, opening) in result { openings.rows.row(id) == opening }
@@ -160,7 +183,7 @@ fn read_latest_on(
     .under(channel)
     .from((channel, since))
     .before(until.map(time => (channel, time)))
-  read_first(walk.before(query.last_id()).reversed(), count)
+  read_first(walk.before(after).reversed(), count)
 }
 
 fn read_first<O: store.Order<Id, Opening, store.OnDisk>>(
@@ -170,36 +193,6 @@ fn read_first<O: store.Order<Id, Opening, store.OnDisk>>(
   claim result.size <= count
 
   walk.limit(count).to_list()
-}
-
-// A cursor names its list, and the last opening that the page looked at.
-fn Query.cursor_after(self, id: Id) -> Text {
-  var scope: Text = match (@pattern.from, @pattern.to, @pattern.band) {
-    (none, none, none) => "all"
-    (some(_), some(_), some(_)) => "one"
-    else => @pattern.key().replace(" ", ",")
-  }
-
-  if @window.since > 0 { scope.add(",since{@window.since}") }
-  if @window.until is some(until) { scope.add(",until{until}") }
-  "{@tense.name}/{scope}/{id_text(id)}"
-}
-
-// Returns the id in the cursor, or none if it isn't a cursor of this list.
-pub fn Query.last_id(self) -> Id? {
-  (_, after_tense) = @cursor.cut('/')
-  (_, after_scope) = (try after_tense).cut('/')
-  id = try parse_id(try after_scope)
-  if @covers(id) and @cursor_after(id) == @cursor { id } else { none }
-}
-
-// As it's written in a cursor.
-pub fn id_text(id: Id) -> Text { "{id.0.replace(" ", "/")}/{id.1}" }
-
-pub fn parse_id(text: Str) -> Id? {
-  [from, to, band, first_heard] = text.split('/').list() else return none
-  channel = openings.channel_of(try Square.of(from), try Square.of(to), try Band.of(band))
-  (channel, try Second.of(try first_heard.to_int()))
 }
 
 pub fn line(id: Id, opening: Opening) -> Text {

@@ -1,6 +1,6 @@
 import ./beacons { Beacon }
 import ./protocol
-import ./report { Report, Second, Square }
+import ./report { Band, Report, Second, Square }
 import ./slips
 import ./totals
 
@@ -19,7 +19,7 @@ fn openings_of(receptions: [(Square, Second)], beacon: Beacon = alpha) -> Openin
 
 // Returns when each of the openings that are found was first heard.
 fn starts(openings: Openings, tense: Tense, pattern: Pattern, now: Int) -> List<Int> {
-  page = find(openings, Query { tense, pattern }, Moment.from_seconds(now))
+  page = find(openings, Query { tense, pattern }, none, Moment.from_seconds(now))
   page.items.map(((id, _)) => Int(id.1))
 }
 
@@ -44,13 +44,13 @@ fn crowd(time: Second) -> List<(Square, Second)> {
   List.filled_by(250, i => (Square("A{Char(u8(65 + i / 100))}{(i % 100).zero_pad(2)}"), time))
 }
 
-// Follows the cursors, and returns how many openings each page has.
-fn page_sizes(openings: Openings, take query: Query, now: Int) -> List<Int> {
-  var sizes = List<Int>()
+// Returns how many openings each page has.
+fn page_sizes(openings: Openings, query: Query, now: Int) -> List<Int> {
+  var sizes = List<Int>(), after: Id? = none
   loop {
-    page = find(openings, query, Moment.from_seconds(now))
+    page = find(openings, query, after, Moment.from_seconds(now))
     sizes.push(page.items.size)
-    query.cursor = page.next else return sizes
+    after = some(page.goes_on_after else return sizes)
   }
 }
 
@@ -102,7 +102,7 @@ test "a query doesn't look at the openings of other paths and bands" {
   openings.close_due(1_000)
   query = Query { tense: each(Tense.all), pattern: any_pattern_of_one_path() }
   stars = query.pattern.key().count("*")
-  seen = candidates(openings, query, Moment.from_seconds(1_000), 101)
+  seen = candidates(openings, query, none, Moment.from_seconds(1_000), 101)
 
   // A narrowed list of past openings also passes over the current one on each channel.
   expect seen.size == 3.pow(stars) * if stars < 3 and query.tense is :past { 2 } else { 1 }
@@ -121,7 +121,7 @@ test "a query doesn't look at the openings of other times" {
     (Window { since: 2_000, until: 2_000 }, []),
   )
   query = Query { tense: :past, pattern: any_pattern_of_one_path(), window }
-  seen = candidates(openings, query, Moment.from_seconds(9_000), 101)
+  seen = candidates(openings, query, none, Moment.from_seconds(9_000), 101)
   expect seen.map(((id, _)) => Int(id.1)) == expected
 }
 
@@ -132,24 +132,25 @@ fn any_window() -> Window {
 test "a cursor of one window gives the first page of another" {
   openings = openings_of([("IO91", 1_000), ("IO91", 2_000)])
   (issuer, window) = (any_window(), any_window())
-  cursor = Query { tense: :past, window: issuer }.cursor_after(("FN31 IO91 20m", 2_000))
-  page = find(openings, Query { tense: :past, window, cursor }, Moment.from_seconds(3_000))
-  expect page.items.size == if window == issuer { 1 } else { 2 }
+  cursor = cursors.for_list(Query { tense: :past, window: issuer }, ("FN31 IO91 20m", 2_000))
+  reply = answer(openings, Query { tense: :past, window }, cursor, Moment.from_seconds(3_000))
+  expect reply.lines()[0] == if window == issuer { "OK 1" } else { "OK 2" }
 }
 
 test "a cursor of one pattern gives the first page of another" {
   openings = openings_of([("IO91", 1_000), ("IO91", 2_000)])
   (issuer, pattern) = (any_pattern_of_one_path(), any_pattern_of_one_path())
-  cursor = Query { tense: :past, pattern: issuer }.cursor_after(("FN31 IO91 20m", 2_000))
-  page = find(openings, Query { tense: :past, pattern, cursor }, Moment.from_seconds(3_000))
-  expect page.items.size == if pattern == issuer { 1 } else { 2 }
+  cursor = cursors.for_list(Query { tense: :past, pattern: issuer }, ("FN31 IO91 20m", 2_000))
+  reply = answer(openings, Query { tense: :past, pattern }, cursor, Moment.from_seconds(3_000))
+  expect reply.lines()[0] == if pattern == issuer { "OK 1" } else { "OK 2" }
 }
 
 test "a cursor still works after closing has caught up, or fallen behind" {
   var openings = openings_of(List.filled_by(10, i => (Square("IO9{i}"), Second(800))))
   now = Moment.from_seconds(1_100)
-  var query = Query { tense: :past }
-  query.cursor = find(openings, query, now).next else panic("there's a second page")
+  query = Query { tense: :past }
+  last = find(openings, query, none, now).goes_on_after else panic("there's a second page")
+  cursor = cursors.for_list(query, last)
   for id in openings.rows.all().keys() { _ = openings.close(id, now) }
   if each(false, true) {
     _ = openings.add(
@@ -158,15 +159,16 @@ test "a cursor still works after closing has caught up, or fallen behind" {
     )
   }
 
-  expect find(openings, query, now).items.map(((id, _)) => id.0)
+  expect find(openings, query, cursors.parse_list(query, cursor), now).items.map(((id, _)) => id.0)
     == ["FN31 IO91 20m", "FN31 IO90 20m"]
 }
 
 test "a cursor that's been tampered with gives the first page" {
   openings = openings_of([("IO91", 1_000), ("IO91", 2_000)])
-  query = Query { tense: :past, pattern: one_path, cursor: "past/one/FN31/IO91/20m/2000" }
+  query = Query { tense: :past, pattern: one_path }
+  body = "past/one/FN31/IO91/20m/2000"
   now = Moment.from_seconds(3_000)
-  expect find(openings, query, now).items.size == 1
+  expect answer(openings, query, cursors.seal(body), now).starts_with("OK 1\n")
 
   (part, other) = each(
     ("past", "current"),
@@ -177,8 +179,8 @@ test "a cursor that's been tampered with gives the first page" {
     ("2000", "2000/"),
     ("/2000", ""),
   )
-  tampered = Query { ..query, cursor: query.cursor.replace(part, other) }
-  expect find(openings, tampered, now).items.size == 2
+  tampered = cursors.seal(body.replace(part, other))
+  expect answer(openings, query, tampered, now).starts_with("OK 2\n")
 }
 
 type Verb = current | past | total
@@ -186,9 +188,9 @@ type Start = Int where 0 <= it <= 253_402_000_000
 type Printable = u8 where '!' <= it <= '~'
 
 // With this reach, each request gets through one opening.
-fn reply_to(verb: Verb, openings: Openings, query: Query, now: Moment) -> Text {
-  if verb is :total { return totals.answer(openings, query, now, reach: 1) }
-  answer(openings, query, now, reach: 1)
+fn reply_to(verb: Verb, openings: Openings, query: Query, cursor: Str, now: Moment) -> Text {
+  if verb is :total { return totals.answer(openings, query, cursor, now, reach: 1) }
+  answer(openings, query, cursor, now, reach: 1)
 }
 
 test "any cursor with any one slip starts from the beginning" (
@@ -215,15 +217,15 @@ test "any cursor with any one slip starts from the beginning" (
     window: if has_window { Window { since: start, until: start + 9 } } else { Window {} },
   }
 
-  first_reply = reply_to(verb, openings, query, now)
+  first_reply = reply_to(verb, openings, query, "", now)
   var reply = first_reply
   for _ in 0..2 {
     some(cursor) = reply.trim().cut_text("MORE ").1.map(it => Text(it)) else panic("there's more")
     for miscopied in slips.of(cursor, "{Char(character)}") {
-      expect reply_to(verb, openings, Query { ..query, cursor: miscopied }, now) == first_reply
+      expect reply_to(verb, openings, query, miscopied, now) == first_reply
     }
 
-    reply = reply_to(verb, openings, Query { ..query, cursor }, now)
+    reply = reply_to(verb, openings, query, cursor, now)
   }
 
   expect not reply.contains("MORE")
@@ -240,7 +242,7 @@ test "a page of the longest lines fits in a datagram" {
     window: Window { since: start, until: start + 1 },
   }
 
-  reply = answer(openings, query, Moment.from_seconds(now))
+  reply = answer(openings, query, "", Moment.from_seconds(now))
   expect reply.contains("MORE")
 
   // These openings have one digit for how long they lasted, and one for their reports.

@@ -118,34 +118,34 @@ fn Model.listed(self, tense: Tense) -> List<Run> {
 }
 
 // Follows the cursors, and expects each page to have the next eight of these openings.
-fn State.expect_pages(self, take query: Query, now: Int, runs: [Run]) {
-  var left = runs.map(run => model_line(run))
+fn State.expect_pages(self, query: Query, now: Int, runs: [Run]) {
+  var left = runs.map(run => model_line(run)), cursor = ""
   loop {
     page = copy left.first_items(8)
     left.remove_range(0, page.size)
     expected = "OK {page.size}\n" + page.map(line => "{line}\n").join("")
-    reply = queries.answer(@openings, query, Moment.from_seconds(now))
+    reply = queries.answer(@openings, query, cursor, Moment.from_seconds(now))
     if left.is_empty() {
       expect reply == expected
       return
     }
 
-    some(cursor) = reply.strip_prefix("{expected}MORE ") else panic("{reply} isn't {expected}")
-    query.cursor = cursor.trim_suffix("\n")
+    some(next) = reply.strip_prefix("{expected}MORE ") else panic("{reply} isn't {expected}")
+    cursor = next.trim_suffix("\n")
   }
 }
 
 // With a small reach, a page may end early. Each one still gets further, and all the pages together
 // have just these openings.
-fn State.expect_short_pages(self, take query: Query, now: Int, reach: Reach, runs: [Run]) {
-  var found = List<Text>()
+fn State.expect_short_pages(self, query: Query, now: Int, reach: Reach, runs: [Run]) {
+  var found = List<Text>(), cursor = ""
   for _ in 0..=@openings.rows.size() {
-    reply = queries.answer(@openings, query, Moment.from_seconds(now), reach)
-    (page, cursor) = reply.cut_text("MORE ")
+    reply = queries.answer(@openings, query, cursor, Moment.from_seconds(now), reach)
+    (page, next) = reply.cut_text("MORE ")
     lines = page.lines()
     expect lines[0] == "OK {lines.size - 1}" and lines.size - 1 <= 8
     for line in lines[1..] { found.push(line) }
-    query.cursor = cursor?.trim_suffix("\n") else {
+    cursor = next?.trim_suffix("\n") else {
       expect found == runs.map(run => model_line(run))
       return
     }
@@ -169,11 +169,12 @@ fn model_total(runs: [Run]) -> Text {
 }
 
 // Sends each request twice, and expects the total of these openings within this many requests.
-fn State.expect_total(self, take query: Query, now: Int, reach: Reach, runs: [Run], requests: Int) {
+fn State.expect_total(self, query: Query, now: Int, reach: Reach, runs: [Run], requests: Int) {
+  var cursor = ""
   for _ in 0..requests {
-    reply = totals.answer(@openings, query, Moment.from_seconds(now), reach)
-    expect totals.answer(@openings, query, Moment.from_seconds(now), reach) == reply
-    query.cursor = reply.strip_prefix("MORE ")?.trim_suffix("\n") else {
+    reply = totals.answer(@openings, query, cursor, Moment.from_seconds(now), reach)
+    expect totals.answer(@openings, query, cursor, Moment.from_seconds(now), reach) == reply
+    cursor = reply.strip_prefix("MORE ")?.trim_suffix("\n") else {
       expect reply == model_total(runs)
       return
     }

@@ -143,18 +143,18 @@ fn record(network: Beacons, report: Report) -> Text {
 
 fn answer(question: Question) -> Text {
   // It's this question that's answered, and by the clock.
-  claim before queries.answer(_, query, at, _) {
-    question == Question { query, form: :list } and Clock.now returned at
+  claim before queries.answer(_, query, cursor, at, _) {
+    question == Question { query, form: :list, cursor } and Clock.now returned at
   }
 
-  claim before totals.answer(_, query, at, _) {
-    question == Question { query, form: :total } and Clock.now returned at
+  claim before totals.answer(_, query, cursor, at, _) {
+    question == Question { query, form: :total, cursor } and Clock.now returned at
   }
 
-  Question { query, form } = question
+  Question { query, form, cursor } = question
   now = Clock.now()
   store.read_state(database.state(), state => match form {
-    :list => queries.answer(state.openings, query, now)
-    :total => totals.answer(state.openings, query, now)
+    :list => queries.answer(state.openings, query, cursor, now)
+    :total => totals.answer(state.openings, query, cursor, now)
   })
 }

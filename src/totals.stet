@@ -4,7 +4,7 @@ import server/store
 import ./cursors
 import ./openings { Id, Opening, Openings }
 import ./queries { Query, Reach }
-import ./report { Decibels, Second }
+import ./report { Second }
 
 pub data Total {
   openings: Int = 0,
@@ -92,6 +92,7 @@ pub fn Total.add(edit self, id: Id, opening: Opening) {
 pub fn answer(
   openings: Openings,
   query: Query,
+  cursor: Str,
   now: Moment,
   reach: Reach = queries.max_reach,
 ) -> Text {
@@ -100,18 +101,19 @@ pub fn answer(
   claim queries.find.calls.size <= 1
 
   // What it adds is a page of this query's list.
-  claim before queries.find(from, asked, at, _, _) {
-    identical(from, openings) and asked == Query { ..query, cursor: asked.cursor } and at == now
+  claim before queries.find(from, asked, _, at, _, _) {
+    identical(from, openings) and asked == query and at == now
   }
 
   claim before Total.plus(_, rows) {
-    any queries.find(_, _, _, _, _) returned page { rows == page.items }
+    any queries.find(_, _, _, _, _, _) returned page { rows == page.items }
   }
 
-  (earlier, rest) = resume(query) else (Total {}, Query { ..query, cursor: "" })
-  page = queries.find(openings, rest, now, reach, size: reach)
+  (after, earlier): (Id?, Total) = cursors.parse_total(query, cursor) else (none, Total {})
+  page = queries.find(openings, query, after, now, reach, size: reach)
   total = earlier.plus(page.items)
-  if page.next is some(next) { "MORE {total.cursor(next)}\n" } else { total.reply() }
+  last = page.goes_on_after else return total.reply()
+  "MORE {cursors.for_total(query, last, total)}\n"
 }
 
 fn Total.plus(take self, rows: [Row]) -> Total {
@@ -126,49 +128,5 @@ fn Total.plus(take self, rows: [Row]) -> Total {
 fn Total.reply(self) -> Text {
   head = "OK {@openings} {@seconds()} {@reports}\n"
   (id, opening) = @longest else return head
-  "{head}LONGEST {queries.line(id, opening)}HOURS {joined(@hours, " ")}\n"
-}
-
-fn joined(numbers: [Int], separator: Str) -> Text { numbers.map(it => "{it}").join(separator) }
-
-// It has the cursor of the list's next page, which names the query, and then this total.
-fn Total.cursor(self, next: Str) -> Text {
-  var body = "{next}:{@openings}:{@reports}:{joined(@hours, ",")}"
-  if @longest is some((id, it)) {
-    body.add(":{queries.id_text(id)}:{it.last_heard}:{it.open_until}:{it.reports}:{it.best_signal}")
-  }
-
-  cursors.seal(body)
-}
-
-// Returns the total so far and the query for the rest, or none if the cursor isn't this query's.
-fn resume(query: Query) -> (Total, Query)? {
-  fields = (try cursors.unseal(query.cursor)).split(':').list()
-  [next, count, reports, hours_text, ..] = fields else return none
-  rest = Query { ..query, cursor: next }
-  if rest.last_id() is none { return none }
-
-  var total = Total { openings: try parse_sum(count), reports: try parse_sum(reports) }
-  hours = hours_text.split(',').list()
-  if hours.size != 24 { return none }
-  for hour, seconds in hours { total.hours[hour] = try parse_sum(seconds) }
-  if fields.size > 4 { total.longest = some(try parse_longest(fields[4..])) }
-  (total, rest)
-}
-
-// No real sum comes near this. It keeps a forged one from overflowing when the hours are added up.
-type Sum = Int where 0 <= it <= 100_000_000_000_000_000
-
-fn parse_sum(text: Str) -> Sum? { Sum.of(try text.to_int()) }
-
-fn parse_longest(fields: [Str]) -> (Id, Opening)? {
-  [id, last_heard, open_until, reports, best_signal] = fields else return none
-  opening = Opening {
-    last_heard: try Second.of(try last_heard.to_int()),
-    open_until: try open_until.to_int(),
-    reports: try reports.to_int(),
-    best_signal: try Decibels.of(try best_signal.to_int()),
-  }
-
-  (try queries.parse_id(id), opening)
+  "{head}LONGEST {queries.line(id, opening)}HOURS {@hours.map(it => "{it}").join(" ")}\n"
 }

@@ -1,4 +1,5 @@
 import ./beacons { Beacon }
+import ./cursors { Sum }
 import ./pattern { Pattern }
 import ./protocol
 import ./queries { Window }
@@ -67,44 +68,46 @@ fn cursor_in(reply: Str) -> Text {
 test "a request adds up a hundred openings" {
   (count, requests) = each((99, 1), (100, 1), (101, 2), (200, 2), (201, 3))
   openings = openings_to_io91(count)
-  var query = all_past
-  for _ in 1..requests { query.cursor = cursor_in(answer(openings, query, later)) }
-  expect answer(openings, query, later).starts_with("OK {count} {60 * count} {2 * count}\n")
+  var cursor = ""
+  for _ in 1..requests {
+    cursor = cursor_in(answer(openings, all_past, cursor, later))
+  }
+
+  expect answer(openings, all_past, cursor, later)
+    .starts_with("OK {count} {60 * count} {2 * count}\n")
 }
 
 test "a cursor from a different query starts from the beginning" {
   openings = openings_to_io91(10)
-  cursor = cursor_in(answer(openings, all_past, later, reach: 2))
+  cursor = cursor_in(answer(openings, all_past, "", later, reach: 2))
   other = each(
     Query { ..all_past, pattern: Pattern { to: "IO91" } },
     Query { ..all_past, pattern: Pattern { from: "FN31", to: "IO91", band: "20m" } },
     Query { ..all_past, window: Window { since: 1 } },
     Query { ..all_past, window: Window { until: 50_000 } },
   )
-  expect answer(openings, Query { ..other, cursor }, later) == answer(openings, other, later)
+  expect answer(openings, other, cursor, later) == answer(openings, other, "", later)
 
   // Nor does a total share its cursors with its own list.
-  first_page = queries.answer(openings, all_past, later)
-  expect queries.answer(openings, Query { ..all_past, cursor }, later) == first_page
-  of_list = Query { ..all_past, cursor: cursor_in(first_page.lines()[9]) }
-  expect answer(openings, of_list, later) == answer(openings, all_past, later)
+  first_page = queries.answer(openings, all_past, "", later)
+  expect queries.answer(openings, all_past, cursor, later) == first_page
+  of_list = cursor_in(first_page.lines()[9])
+  expect answer(openings, all_past, of_list, later) == answer(openings, all_past, "", later)
 }
 
 test "a cursor that's cut short, or has a character wrong, starts from the beginning" {
   openings = openings_to_io91(5)
-  first_reply = answer(openings, all_past, later, reach: 2)
+  first_reply = answer(openings, all_past, "", later, reach: 2)
   whole = cursor_in(first_reply)
   for at in 0..whole.size {
     for cursor in [
       Text(whole[..at]),
       "{whole[..at]}{if whole[at] == '1' { 2 } else { 1 }}{whole[at + 1..]}",
     ] {
-      expect answer(openings, Query { ..all_past, cursor }, later, reach: 2) == first_reply
+      expect answer(openings, all_past, cursor, later, reach: 2) == first_reply
     }
   }
 }
-
-const next_page = "past/all/FN31/IO91/20m/3000"
 
 test "a cursor brings back the total that it was made from" (
   count: Sum,
@@ -121,8 +124,8 @@ test "a cursor brings back the total that it was made from" (
   }
 
   for hour, seconds in hours { total.hours[hour] = seconds }
-  expect resume(Query { ..all_past, cursor: total.cursor(next_page) })
-    == (total, Query { ..all_past, cursor: next_page })
+  last: Id = ("FN31 IO91 20m", 3_000)
+  expect cursors.parse_total(all_past, cursors.for_total(all_past, last, total)) == (last, total)
 }
 
 test "a forged cursor gets a reply that fits in a datagram" {
@@ -136,9 +139,9 @@ test "a forged cursor gets a reply that fits in a datagram" {
     ":FN31/IO91/{"m".repeat(900)}/0:9999:0:0:0",
     ":é/é/é/0:9999:0:0:0",
   )
-  body = "{next_page}:{count}:{count}:{List.filled(each(23, 24, 25), hours).join(",")}{longest}"
-  query = Query { ..all_past, cursor: cursors.seal(body) }
-  reply = answer(openings_to_io91(5), query, later, reach: each(1, 100))
+  place = "past/all/FN31/IO91/20m/3000"
+  body = "{place}:{count}:{count}:{List.filled(each(23, 24, 25), hours).join(",")}{longest}"
+  reply = answer(openings_to_io91(5), all_past, cursors.seal(body), later, reach: each(1, 100))
   expect reply.size <= protocol.max_datagram_size
 }
 
@@ -154,8 +157,14 @@ test "the longest cursor fits in a request" {
 
   most = Int.max_value()
   total = Total { openings: most, reports: most, hours: [most; 24], longest: (id, longest) }
-  next = "past/FN31,*,{band},since{last},until{last}/{queries.id_text(id)}"
+  query = Query {
+    tense: :past,
+    pattern: Pattern { from: "FN31", band },
+    window: Window { since: last, until: last },
+  }
+
+  cursor = cursors.for_total(query, id, total)
   time = "9999-12-31T23:59:59.999999999+00:00"
-  request = "TOTAL FN31pr * {band} SINCE {time} UNTIL {time} AFTER {total.cursor(next)}"
+  request = "TOTAL FN31pr * {band} SINCE {time} UNTIL {time} AFTER {cursor}"
   expect request.size <= protocol.max_datagram_size
 }
