@@ -29,7 +29,7 @@ pub fn parse_total(query: Query, cursor: Str) -> (Id, Total)? {
 //
 // The size shows any character that's added or dropped, and it comes first so that it shows any cut
 // too. A CRC might miss those, but it never misses a change within two neighboring characters.
-pub fn seal(body: Str) -> Text { "{body.size}:{crc.crc32(0, body)}:{body}" }
+fn seal(body: Str) -> Text { "{body.size}:{crc.crc32(0, body)}:{body}" }
 
 // Returns what was sealed, or none if the cursor isn't exactly as `seal` wrote it.
 fn unseal(cursor: Str) -> Str? {
@@ -93,7 +93,7 @@ fn parse_total_text(text: Str) -> Total? {
 }
 
 // No real sum comes near this. It keeps a forged one from overflowing when the hours are added up.
-pub type Sum = Int where 0 <= it <= 100_000_000_000_000_000
+type Sum = Int where 0 <= it <= 100_000_000_000_000_000
 
 fn parse_sum(text: Str) -> Sum? { Sum.of(try text.to_int()) }
 

@@ -1,21 +1,7 @@
 import ./beacons { Beacon }
 import ./protocol
 import ./report { Band, Report, Second, Square }
-import ./slips
-import ./totals
-
-const alpha = Beacon { name: "ALPHA", square: "FN31", band: "20m", cycle_seconds: 60 }
-const one_path = Pattern { from: "FN31", to: "IO91", band: "20m" }
-
-fn openings_of(receptions: [(Square, Second)], beacon: Beacon = alpha) -> Openings {
-  var openings = Openings()
-  for (listener, time) in receptions {
-    report = Report { listener, beacon: beacon.name, band: beacon.band, time, signal: -999 }
-    _ = openings.add(report, beacon)
-  }
-
-  openings
-}
+import ./samples { alpha, any_pattern_of_one_path, one_path, openings_of }
 
 // Returns when each of the openings that are found was first heard.
 fn starts(openings: Openings, tense: Tense, pattern: Pattern, now: Int) -> List<Int> {
@@ -77,14 +63,6 @@ fn Openings.close_due(edit self, now: Int) {
   for id in @rows.all_by(it => it.ends.index).through(moment).keys() { _ = @close(id, moment) }
 }
 
-fn any_pattern_of_one_path() -> Pattern {
-  Pattern {
-    from: each(none, one_path.from),
-    to: each(none, one_path.to),
-    band: each(none, one_path.band),
-  }
-}
-
 test "a query doesn't look at the openings of other paths and bands" {
   // These sort on each side of the path, and one band begins as "20m" does.
   var openings = Openings()
@@ -123,112 +101,6 @@ test "a query doesn't look at the openings of other times" {
   query = Query { tense: :past, pattern: any_pattern_of_one_path(), window }
   seen = candidates(openings, query, none, Moment.from_seconds(9_000), 101)
   expect seen.map(((id, _)) => Int(id.1)) == expected
-}
-
-fn any_window() -> Window {
-  Window { since: each(0, 1, 2), until: each(none, some(2_001), some(2_002)) }
-}
-
-test "a cursor of one window gives the first page of another" {
-  openings = openings_of([("IO91", 1_000), ("IO91", 2_000)])
-  (issuer, window) = (any_window(), any_window())
-  cursor = cursors.for_list(Query { tense: :past, window: issuer }, ("FN31 IO91 20m", 2_000))
-  reply = answer(openings, Query { tense: :past, window }, cursor, Moment.from_seconds(3_000))
-  expect reply.lines()[0] == if window == issuer { "OK 1" } else { "OK 2" }
-}
-
-test "a cursor of one pattern gives the first page of another" {
-  openings = openings_of([("IO91", 1_000), ("IO91", 2_000)])
-  (issuer, pattern) = (any_pattern_of_one_path(), any_pattern_of_one_path())
-  cursor = cursors.for_list(Query { tense: :past, pattern: issuer }, ("FN31 IO91 20m", 2_000))
-  reply = answer(openings, Query { tense: :past, pattern }, cursor, Moment.from_seconds(3_000))
-  expect reply.lines()[0] == if pattern == issuer { "OK 1" } else { "OK 2" }
-}
-
-test "a cursor still works after closing has caught up, or fallen behind" {
-  var openings = openings_of(List.filled_by(10, i => (Square("IO9{i}"), Second(800))))
-  now = Moment.from_seconds(1_100)
-  query = Query { tense: :past }
-  last = find(openings, query, none, now).goes_on_after else panic("there's a second page")
-  cursor = cursors.for_list(query, last)
-  for id in openings.rows.all().keys() { _ = openings.close(id, now) }
-  if each(false, true) {
-    _ = openings.add(
-      Report { listener: "RR99", beacon: "ALPHA", band: "20m", time: 900, signal: 0 },
-      alpha,
-    )
-  }
-
-  expect find(openings, query, cursors.parse_list(query, cursor), now).items.map(((id, _)) => id.0)
-    == ["FN31 IO91 20m", "FN31 IO90 20m"]
-}
-
-test "a cursor that's been tampered with gives the first page" {
-  openings = openings_of([("IO91", 1_000), ("IO91", 2_000)])
-  query = Query { tense: :past, pattern: one_path }
-  body = "past/one/FN31/IO91/20m/2000"
-  now = Moment.from_seconds(3_000)
-  expect answer(openings, query, cursors.seal(body), now).starts_with("OK 1\n")
-
-  (part, other) = each(
-    ("past", "current"),
-    ("one", "all"),
-    ("IO91", "IO92"),
-    ("2000", "-1"),
-    ("2000", "9".repeat(18)),
-    ("2000", "2000/"),
-    ("/2000", ""),
-  )
-  tampered = cursors.seal(body.replace(part, other))
-  expect answer(openings, query, tampered, now).starts_with("OK 2\n")
-}
-
-type Verb = current | past | total
-type Start = Int where 0 <= it <= 253_402_000_000
-type Printable = u8 where '!' <= it <= '~'
-
-// With this reach, each request gets through one opening.
-fn reply_to(verb: Verb, openings: Openings, query: Query, cursor: Str, now: Moment) -> Text {
-  if verb is :total { return totals.answer(openings, query, cursor, now, reach: 1) }
-  answer(openings, query, cursor, now, reach: 1)
-}
-
-test "any cursor with any one slip starts from the beginning" (
-  verb: Verb,
-  stars: (Bool, Bool, Bool),
-  has_window: Bool,
-  start: Start,
-  character: Printable,
-) {
-  set_time_limit(120s)
-
-  // There are three openings, and so two cursors.
-  beacon = Beacon { ..alpha, cycle_seconds: 1 }
-  heard = List.filled_by(3, i => (Square("IO91"), Second(start + 3 * i)))
-  openings = openings_of(heard, beacon)
-  now = Moment.from_seconds(start + 9)
-  query = Query {
-    tense: if verb is :current { :current } else { :past },
-    pattern: Pattern {
-      from: if stars.0 { none } else { one_path.from },
-      to: if stars.1 { none } else { one_path.to },
-      band: if stars.2 { none } else { one_path.band },
-    },
-    window: if has_window { Window { since: start, until: start + 9 } } else { Window {} },
-  }
-
-  first_reply = reply_to(verb, openings, query, "", now)
-  var reply = first_reply
-  for _ in 0..2 {
-    some(cursor) = reply.trim().cut_text("MORE ").1.map(it => Text(it)) else panic("there's more")
-    for miscopied in slips.of(cursor, "{Char(character)}") {
-      expect reply_to(verb, openings, query, miscopied, now) == first_reply
-    }
-
-    reply = reply_to(verb, openings, query, cursor, now)
-  }
-
-  expect not reply.contains("MORE")
 }
 
 test "a page of the longest lines fits in a datagram" {
