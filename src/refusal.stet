@@ -1,4 +1,4 @@
-// Why a request is refused. The reply is ERR and the case's name.
+// Why a request is refused.
 pub type Refusal =
   | syntax  // It has too many words or too few, or they're out of order.
   | square
@@ -11,3 +11,5 @@ pub type Refusal =
   | pad   // A query has to be padded to a whole datagram, to make room for its reply.
   | busy  // The sender has used up its quota for now.
   | down  // The store failed. It's safe to send the request again.
+
+pub fn Refusal.reply(self) -> Text { "ERR {@name}\n" }

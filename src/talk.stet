@@ -9,7 +9,7 @@ import server/saved_state
 import server/store
 import ./beacons { Beacons }
 import ./events
-import ./protocol { Question }
+import ./protocol { Question, Request }
 import ./queries
 import ./quota { PerMinute }
 import ./refusal { Refusal }
@@ -68,34 +68,58 @@ fn handle_datagram(socket: net.Socket, settings: Settings, datagram: Datagram) {
 fn reply_to(settings: Settings, datagram: Datagram) -> Text? {
   {
     request = try protocol.parse(datagram.bytes)
-    if not quota.admits(datagram.sender, settings.per_minute) { fail Refusal.busy }
-    match request {
-      // A change that reads a damaged row doesn't fail, but stops its task. So it has its own.
-      :report(report) => some(tasks.isolated(() => record(settings.network, report)))
-      :question(_) if datagram.bytes.size < protocol.max_datagram_size => fail Refusal.pad
-      :question(question) => some(answer(question))
-    }
+    admit(request, datagram, settings.per_minute)
+    some(carry_out(request, settings.network))
   } catch e {
-    refusal: Refusal = match e {
-      Refusal(reason) => reason
-      error.Error(failure) => try store_failed("{failure}", failure.cause is :stopped)
-      tasks.StopReport(stop) => {
-        was_canceled = stop.reason is :canceled | :shutdown
-        try store_failed("a report was given up ({stop.code else stop.text()})", was_canceled)
+    match e {
+      Refusal(refusal) => some(refusal.reply())
+      StoreFailure(failure) if failure.is_from_shutdown() => none
+      StoreFailure(failure) => {
+        logging.error("the store failed: {failure.reason}")
+        some(Refusal.down.reply())
       }
     }
-
-    some("ERR {refusal.name}\n")
   }
 }
 
-// Returns none if the server's own stop canceled the work. Nothing is wrong then, and the sender
-// can ask again.
-fn store_failed(reason: LogLine, was_canceled: Bool) -> Refusal? {
-  if was_canceled and serving.is_shutting_down() { return none }
-  logging.error("the store failed: {reason}")
-  :down
+// The quota comes first, so that a query that isn't padded counts toward it.
+fn admit(request: Request, datagram: Datagram, per_minute: PerMinute) fails Refusal {
+  if not quota.admits(datagram.sender, per_minute) { fail :busy }
+  if request is :question(_) and datagram.bytes.size < protocol.max_datagram_size { fail :pad }
 }
+
+fn carry_out(request: Request, network: Beacons) -> Text fails Refusal | StoreFailure {
+  {
+    match request {
+      // A change that reads a damaged row doesn't fail, but stops its task. So it has its own.
+      :report(report) => tasks.isolated(() => record(network, report))
+      :question(question) => answer(question)
+    }
+  } catch e {
+    match e {
+      Refusal(refusal) => fail refusal
+      error.Error(failure) => fail StoreFailure.of_error(failure)
+      tasks.StopReport(stop) => fail StoreFailure.of_stop(stop)
+    }
+  }
+}
+
+data StoreFailure { reason: LogLine, was_canceled: Bool }
+
+fn StoreFailure.of_error(failure: error.Error) -> StoreFailure {
+  StoreFailure { reason: "{failure}", was_canceled: failure.cause is :stopped }
+}
+
+fn StoreFailure.of_stop(stop: tasks.StopReport) -> StoreFailure {
+  StoreFailure {
+    reason: "a report was given up ({stop.code else stop.text()})",
+    was_canceled: stop.reason is :canceled | :shutdown,
+  }
+}
+
+// Whether the server's own stop canceled the work. Nothing is wrong then, and the sender can ask
+// again.
+fn StoreFailure.is_from_shutdown(self) -> Bool { @was_canceled and serving.is_shutting_down() }
 
 // Returns the reply, once the report is on disk.
 fn record(network: Beacons, report: Report) -> Text {
