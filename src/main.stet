@@ -59,8 +59,9 @@ fn run(address: net.Address, settings: talk.Settings) {
   if not serving.is_shutting_down() { fail config.exit_error(1, "the socket failed") }
 }
 
-// The exit code is 2 for a bad setting, 3 if the data is in use, 4 if it's damaged, and 1 for any
-// other failure.
+// The exit code is 2 for a bad setting, or a journal that's missing or older than the store's
+// files. It's 3 if the data is in use, 4 for other damage that the start finds, and 1 for any other
+// failure. README.md also has the codes that the runtime gives, as for a panic.
 pub fn main() {
   start_up(_ => {})
 }
