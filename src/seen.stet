@@ -51,18 +51,18 @@ fn Seen.bucket_key(self, report: Report) -> BucketKey {
   (report.time, siphash.siphash(key, report.contents()))
 }
 
+spec fn Seen.has_at(self, key: BucketKey, report: Report) -> Bool {
+  @buckets.row(key) is some(bucket) and bucket.reports.has(report)
+}
+
 // Whether this very report is stored, where `add` would look for it.
 pub spec fn Seen.has(self, report: Report) -> Bool {
-  @hash_key is not none
-    and @buckets.row(@bucket_key(report)) is some(bucket)
-    and bucket.reports.has(report)
+  @hash_key is not none and @has_at(@bucket_key(report), report)
 }
 
 // Whether it's stored anywhere at all.
 pub spec fn Seen.stores(self, report: Report) -> Bool {
-  any key: BucketKey {
-    @buckets.row(key) is some(bucket) and bucket.reports.has(report)
-  }
+  any key: BucketKey { @has_at(key, report) }
 }
 
 // Whether the report would be dropped or refused.
@@ -87,50 +87,64 @@ pub fn Seen.is_too_old(self, time: Second, now: Moment) -> Bool {
   time < now.seconds() - memory_span or time <= @forgotten_through
 }
 
-pub fn Seen.remembers(self, report: Report) -> Bool {
-  claim result == @has(report)
-
-  @buckets.get(@bucket_key(report)) is some(bucket) and bucket.reports.has(report)
-}
-
-// Returns false, and changes nothing, if the report is a duplicate.
-pub fn Seen.add(edit self, report: Report) -> Bool {
-  claim result == not (old self).has(report)
-  claim every other: Report { @has(other) == ((old self).has(other) or other == report) }
-  claim every other: Report {
-    if @stores(other) { (old self).stores(other) or other == report }
-  }
-
-  key = @bucket_key(report)
-  var bucket = @buckets.get(key) else Bucket { reports: [] }
-  if bucket.reports.has(report) { return false }
-  bucket.reports.push(report)
-  @buckets.put(key, bucket)
-  true
-}
-
 // Whether `other` is the report under one of these names.
 spec fn is_under(other: Report, names: [BeaconName], report: Report) -> Bool {
   other == Report { ..report, beacon: other.beacon } and names.has(other.beacon)
 }
 
-// Stores the report under each of these names, in place of the one that it gives.
-pub fn Seen.add_under(edit self, names: [BeaconName], report: Report) {
+// Stores the report under each of these names, in place of the one that it gives. Returns false,
+// and changes nothing, if it's already stored under any of them.
+pub fn Seen.add(edit self, report: Report, names: [BeaconName]) -> Bool {
+  claim result == every name in names { not (old self).has(Report { ..report, beacon: name }) }
   claim every other: Report {
-    @has(other) == ((old self).has(other) or is_under(other, names, report))
+    @has(other) == ((old self).has(other) or (result and is_under(other, names, report)))
   }
 
   claim every other: Report {
-    if @stores(other) { (old self).stores(other) or is_under(other, names, report) }
+    if @stores(other) {
+      (old self).stores(other) or (result and is_under(other, names, report))
+    }
   }
 
+  // Nothing is put until every name has been looked for. Two names may share a bucket.
+  var filled = Map<BucketKey, Bucket>()
   for done, name in names {
+    invariant done == 0 or @hash_key is not none
     invariant every other: Report {
-      @has(other) == ((old self).has(other) or is_under(other, names[..done], report))
+      if is_under(other, names[..done], report) {
+        not @has(other) and filled.get(@bucket_key(other)) is some(it) and it.reports.has(other)
+      }
     }
 
-    _ = @add(report.under(name))
+    invariant every key, bucket in filled {
+      every other: Report {
+        bucket.reports.has(other)
+          == (@has_at(key, other)
+            or (is_under(other, names[..done], report) and @bucket_key(other) == key))
+      }
+    }
+
+    renamed = report.under(name)
+    key = @bucket_key(renamed)
+    bucket = @buckets.get(key) else Bucket { reports: [] }
+    if bucket.reports.has(renamed) { return false }
+    filled.get_or_insert(key, bucket).reports.push(renamed)
   }
+
+  for key, bucket in filled {
+    invariant every other: BucketKey {
+      @buckets.row(other)
+        == if filled.has(other) and not _rest.has(other) {
+          filled.get(other)
+        } else {
+          (old @buckets).row(other)
+        }
+    }
+
+    @buckets.put(key, bucket)
+  }
+
+  true
 }
 
 // Forgets a bucket that has expired, and to save on changes, a batch of others of the same time.

@@ -6,9 +6,12 @@ fn seen_with_key(byte: u8) -> Seen {
   seen
 }
 
+// Adds the report under just the name that it gives.
+fn Seen.accepts(edit self, report: Report) -> Bool { @add(report, [report.beacon]) }
+
 test "a report is a duplicate only if every part matches" {
   var seen = seen_with_key(1)
-  expect seen.add(heard)
+  expect seen.accepts(heard)
   other = each(
     Report { ..heard, listener: "IO92" },
     Report { ..heard, beacon: "B" },
@@ -17,8 +20,8 @@ test "a report is a duplicate only if every part matches" {
     Report { ..heard, signal: -11 },
   )
   expect seen.bucket_key(other).1 != seen.bucket_key(heard).1
-  expect seen.add(other)
-  expect not seen.add(heard) and not seen.add(other)
+  expect seen.accepts(other)
+  expect not seen.accepts(heard) and not seen.accepts(other)
 }
 
 test "the hash depends on the key, and the first key stays" {
@@ -40,15 +43,14 @@ test "a report whose hash collides with another's isn't dropped" {
   var seen = seen_with_key(1)
   other = Report { ..heard, signal: 3 }
   seen.buckets.put(seen.bucket_key(heard), Bucket { reports: [other] })
-  expect not seen.remembers(heard)
-  expect seen.add(heard) and seen.remembers(heard)
+  expect seen.accepts(heard) and not seen.accepts(heard)
   expect seen.buckets.get(seen.bucket_key(heard))?.reports == [other, heard]
 }
 
 test "forgetting removes only the reports that are then too old" {
   var seen = seen_with_key(1)
   later = Report { ..heard, time: 1_001 }
-  expect seen.add(heard) and seen.add(Report { ..heard, signal: 3 }) and seen.add(later)
+  expect seen.accepts(heard) and seen.accepts(Report { ..heard, signal: 3 }) and seen.accepts(later)
   seen.forget(seen.bucket_key(heard), Moment.from_seconds(heard.time + 7 * 86_400 + 1))
   expect seen.buckets.all().keys() == [seen.bucket_key(later)]
   now = Moment.from_seconds(1_000)

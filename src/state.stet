@@ -73,6 +73,10 @@ spec fn is_copy_of(report: Report, heard: openings.Reception) -> Bool {
   report == Report { ..heard.report, beacon: report.beacon } and heard.beacon.goes_by(report.beacon)
 }
 
+spec fn State.has_copy_of(self, heard: openings.Reception) -> Bool {
+  any report: Report { is_copy_of(report, heard) and @seen.has(report) }
+}
+
 // Whether they differ at most in the beacon's name, and came under entries that share a name.
 spec fn are_copies(a: openings.Reception, b: openings.Reception) -> Bool {
   Report { ..a.report, beacon: b.report.beacon } == b.report
@@ -107,24 +111,6 @@ pub fn State.record(edit self, report: Report, beacon: Beacon, now: Moment) -> O
     fails Refusal {
   require report.beacon == beacon.name
 
-  spec was_stored = (old @seen).has(report)
-    or any name in beacon.former_names { (old @seen).has(report.under(name)) }
-  claim if succeeds { (result is :duplicate) == was_stored }
-  claim if succeeds {
-    @seen.has(report) or any name in beacon.former_names { @seen.has(report.under(name)) }
-  }
-
-  claim if (old @seen).keeps_out(report) { fails or result is :duplicate }
-
-  // Renaming doesn't get a report counted twice, even one that has been forgotten.
-  claim every name in beacon.former_names {
-    if (old @seen).keeps_out(Report { ..report, beacon: name }) { fails or result is :duplicate }
-  }
-
-  claim if -7 * 86_400 <= report.time - now.seconds() <= 60 and not (old @seen).keeps_out(report) {
-    succeeds and (result is :accepted(_) or was_stored)
-  }
-
   // It's refused for just these reasons.
   spec age = now.seconds() - report.time
   claim if age < -60 {
@@ -135,30 +121,39 @@ pub fn State.record(edit self, report: Report, beacon: Beacon, now: Moment) -> O
     succeeds
   }
 
-  claim if fails or result is :duplicate { identical(@openings, old @openings) }
-  claim if succeeds and result is :accepted(change) {
-    change.id.0 == openings.channel_of(beacon.square, report.listener, report.band)
-      and @openings.holds_at(change.id, report.time, report.time + 2 * beacon.cycle_seconds)
+  // Otherwise it's a duplicate just if a copy was stored, and either way one is stored now.
+  spec heard = openings.Reception { report, beacon }
+  claim if succeeds { (result is :duplicate) == (old self).has_copy_of(heard) }
+  claim if succeeds { @has_copy_of(heard) }
+
+  // Renaming doesn't get a report counted twice, even one that has been forgotten.
+  claim every other: Report {
+    if is_copy_of(other, heard) and (old @seen).keeps_out(other) { fails or result is :duplicate }
   }
 
+  // Only an accepted report changes the openings. It's then inside one, which it holds open.
+  claim if fails or result is :duplicate { identical(@openings, old @openings) }
   claim if succeeds and result is :accepted(change) {
-    openings.Reception { report, beacon }.is_inside(change.id, change.opening)
+    heard.is_inside(change.id, change.opening)
+      and @openings.holds_at(change.id, report.time, heard.open_until())
   }
 
   claim if succeeds and result is :accepted(_) {
     every past: History {
-      if (old self).has_accepted(past.receptions) {
-        @has_accepted(past.receptions + [openings.Reception { report, beacon }])
-      }
+      if (old self).has_accepted(past.receptions) { @has_accepted(past.receptions + [heard]) }
     }
   }
 
   if report.time > now.seconds() + clock_tolerance { fail :future }
   if @seen.is_too_old(report.time, now) { fail :old }
 
-  if beacon.former_names.any(name => @seen.remembers(report.under(name))) { return :duplicate }
-  if not @seen.add(report) { return :duplicate }
-  @seen.add_under(beacon.former_names, report)
+  if not @seen.add(report, beacon.names()) { return :duplicate }
+
+  // So no earlier reception shares a name with this one, as its copy would have been kept out.
+  prove every name: BeaconName {
+    if beacon.goes_by(name) { not (old @seen).keeps_out(Report { ..report, beacon: name }) }
+  }
+
   :accepted(@openings.add(report, beacon))
 }
 

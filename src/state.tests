@@ -390,7 +390,7 @@ test "replies agree with the model when one report comes under any three entries
 test "a report that an earlier build stored under just one name is still known by that name" {
   var state = new_state_with([7; 16])
   heard = Report { listener: "IO91", beacon: "A", band: "20m", time: 1_000, signal: 0 }
-  expect state.seen.add(heard)
+  expect state.seen.add(heard, ["A"])
 
   names = each(name_choices)
   entry = Beacon { ..network[0], name: names[0], former_names: copy names[1..] }
