@@ -41,8 +41,7 @@ fn model_line(run: Run) -> Text {
 
 type Model {
   now: Int = 1_010,
-  accepted: List<Reception> = [],
-  accepted_under: List<Names> = [],  // For each of those, its entry's names when it came.
+  accepted: List<Arrival> = [],
   forgotten: List<Reception> = [],
   window: Window = Window { since: 1_003, until: 1_020 },  // The past is asked about in this too.
   closed: List<Run> = [],  // These stay past if the clock is set back, until a report revises them.
@@ -51,6 +50,16 @@ type Model {
 
 // An entry's present name, and then its former ones.
 type Names = List<BeaconName>
+
+// A reception, and the names that its beacon's entry had when it came.
+data Arrival { heard: Reception, names: Names }
+
+fn Arrival.is_copy_of(self, other: Arrival) -> Bool {
+  @heard.apart_from_beacon() == other.heard.apart_from_beacon()
+    and @names.any(name => other.names.has(name))
+}
+
+fn Model.receptions(self) -> List<Reception> { @accepted.map(it => it.heard) }
 
 fn Model.names_of(self, beacon: Beacon) -> Names { @relisted.get(beacon.name) else [beacon.name] }
 
@@ -70,7 +79,7 @@ fn Model.rename(edit self, beacon: Beacon) {
 
 fn Model.runs(self) -> List<Run> {
   var found = List<Run>()
-  for next in @accepted.sorted_by(it => it.time) {
+  for next in @receptions().sorted_by(it => it.time) {
     match found.find_where(
       it => it[0].channel() == next.channel() and not is_silent(it, next.time)
     ) {
@@ -88,22 +97,17 @@ fn Model.hear(edit self, heard: Reception) -> Verdict {
     return :refused(:old)
   }
 
-  names = @names_of(heard.beacon)
-  for at, earlier in @accepted {
-    is_same_beacon = @accepted_under[at].any(name => names.has(name))
-    if is_same_beacon and earlier.apart_from_beacon() == heard.apart_from_beacon() {
-      return :duplicate
-    }
-  }
-
-  @accepted.push(heard)
-  @accepted_under.push(names)
+  arrival = Arrival { heard, names: @names_of(heard.beacon) }
+  if @accepted.any(earlier => arrival.is_copy_of(earlier)) { return :duplicate }
+  @accepted.push(arrival)
   :accepted
 }
 
 fn Model.close_due(edit self) { @closed += @runs().filter(run => is_silent(run, @now)) }
 
-fn Model.forget_due(edit self) { @forgotten += @accepted.filter(it => @now - it.time > week) }
+fn Model.forget_due(edit self) {
+  @forgotten += @receptions().filter(it => @now - it.time > week)
+}
 
 // Returns the openings in the order that they're listed.
 fn Model.listed(self, tense: Tense) -> List<Run> {
@@ -306,7 +310,7 @@ fn receptions_in(step: Step, model: Model) -> List<Reception> {
         signal: if is_loud { 5 } else { -20 },
       },
     ]
-    :repeat(at) => if model.accepted.get(at) is some(again) { [again] } else { [] }
+    :repeat(at) => if model.accepted.get(at) is some(again) { [again.heard] } else { [] }
     :crowd(offset) =>
       List.filled_by(9, i => Reception { ..usual, listener: "IO9{i}", time: 1_000 + offset })
     :flicker => List.filled_by(10, i => Reception { ..usual, time: 1_000 + 3 * i })
