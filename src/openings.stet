@@ -4,6 +4,7 @@
 import server/store
 import ./beacons { Beacon }
 import ./history { History }
+import ./pattern { Pattern }
 import ./report { Band, Decibels, Report, Second, Square }
 
 // A path, from a beacon's square to a listener's, and a band, as in "FN31 IO91 20m". It's one text
@@ -59,9 +60,25 @@ pub data OpeningIndexes {
 }
 
 pub OpeningIndexes is store.Indexes<Id, Opening> {
+  // The keys are written out, and the claims hold them to `Pattern.key`. That's because after any
+  // edit to this code, or to what it calls, the next start has to read every saved opening.
+  //
   // Each key slows reports, so there's none for a pattern whose openings are side by side already.
   // Those of one channel are so in the table, and those from one square are so in `unclosed`.
   fn add_keys(edit self, id: Id, opening: Opening) {
+    claim every pattern: Pattern {
+      if pattern.matches(id.0) and pattern.channel() is none {
+        @first_heard.has((pattern.key(), id.1, id.0))
+      }
+    }
+
+    claim if opening.is_closed { @closed.has((Pattern {}.key(), id.1, id.0)) }
+    claim every pattern: Pattern {
+      if pattern.matches(id.0) and not opening.is_closed {
+        @unclosed.has((pattern.from_anywhere().key(), id.0, id.1))
+      }
+    }
+
     (from, to, band) = parts_of(id.0)
     from_anywhere: [Text; 4] = ["* * *", "* {to} *", "* * {band}", "* {to} {band}"]
     for key in from_anywhere[..] + ["{from} * *", "{from} {to} *", "{from} * {band}"] {

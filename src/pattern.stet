@@ -10,6 +10,8 @@ pub fn Pattern.key(self) -> Text { "{or_star(@from)} {or_star(@to)} {or_star(@ba
 
 fn or_star(part: Text?) -> Text { part else "*" }
 
+pub fn Pattern.from_anywhere(self) -> Pattern { Pattern { ..self, from: none } }
+
 // Returns the only channel that it matches, if it has no stars.
 pub fn Pattern.channel(self) -> Channel? { openings.channel_of(try @from, try @to, try @band) }
 

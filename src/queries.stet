@@ -138,9 +138,11 @@ fn candidates(
 fn read_unclosed(openings: Openings, query: Query, after: Id?, count: Size) -> List<(Id, Opening)> {
   claim every (id, opening) in result { openings.rows.row(id) == opening }
 
-  key = Pattern { ..query.pattern, from: none }.key()
-  from: Text = query.pattern.from else ""
-  walk = openings.rows.all_by(it => it.unclosed).with_prefix((key, from))
+  // This index only has keys with a star for `from`. But under each key its openings are in order
+  // of channel, which begins with that square, so a prefix of the channel picks them out.
+  key = query.pattern.from_anywhere().key()
+  channel_prefix: Text = query.pattern.from else ""
+  walk = openings.rows.all_by(it => it.unclosed).with_prefix((key, channel_prefix))
   read_first(walk.after(after.map(id => (key, id.0, id.1))), count)
 }
 
