@@ -3,64 +3,39 @@
 
 For a longer run, pass the number of stops.
 """
-import json
-import os
 import random
-import socket
-import subprocess
 import sys
 import time
 from pathlib import Path
 
+from harness import LOG, SQUARES, beacon, padded, report, running
+
 STOPS = int(sys.argv[1]) if len(sys.argv) > 1 else 30
-IN_FLIGHT = 100
-PORT = int(os.environ["PORT"])
-NOW = int(time.time())
-FIELDS = "ABCDEFGHIJKLMNOPQR"
-SQUARES = [f"{a}{b}{n:02}" for a in FIELDS for b in FIELDS for n in range(100)]
-
-
-def report(square, signal):
-    stamp = time.strftime("%Y-%m-%dT%H:%M:%SZ", time.gmtime(NOW - 3600))
-    return f"REPORT {square} A 20m {stamp} {signal}"
+HEARD = time.time() - 3600
+rng = random.Random(1)
 
 
 def stop_after(work):
-    """Runs the server, does the work with a client of it, and stops it at once."""
-    flags = ["--listen", f"127.0.0.1:{PORT}", "--beacons", "beacons.json", "--per-minute", "9999999"]
-    with open("server.log", "w") as log, socket.socket(type=socket.SOCK_DGRAM) as client:
-        server = subprocess.Popen([os.environ["PROGRAM"], *flags], stdout=subprocess.PIPE, stderr=log)
-        try:
-            assert server.stdout.readline().startswith(b"listening on"), "the server didn't start"
-            client.settimeout(30)
-            client.connect(("127.0.0.1", PORT))
-            work(client)
-            server.terminate()
-            assert server.wait(30) == 0, "the server didn't stop cleanly"
-        finally:
-            server.kill()
-    errors = [line for line in Path("server.log").read_text().splitlines() if '"error' in line]
+    """Runs the server, does the work with it, and stops it at once."""
+    with running([beacon(cycle_seconds=60)]) as server:
+        work(server)
+        server.stop()
+    errors = [line for line in LOG.read_text().splitlines() if '"error' in line]
     assert not errors, errors[0]
 
 
-def fill(client):
-    for at in range(0, len(SQUARES), IN_FLIGHT):
-        for square in SQUARES[at : at + IN_FLIGHT]:
-            client.send(report(square, 0).encode())
-        assert {client.recv(2000) for _ in range(IN_FLIGHT)} == {b"OK\n"}
+def fill(server):
+    server.expect_each([report(square, HEARD, signal=0) for square in SQUARES], "OK\n")
 
 
-def burst(client):
+def burst(server):
     for square in rng.sample(SQUARES, rng.choice([1, 10, 100])):
         query = f"{rng.choice(['CURRENT', 'PAST', 'TOTAL'])} * {rng.choice(['*', square])} *"
-        requests = [report(square, 0), report(square, rng.randrange(1, 999)), query.ljust(1200)]
-        client.send(rng.choice(requests).encode())
+        duplicate = report(square, HEARD, signal=0)
+        new = report(square, HEARD, signal=rng.randrange(1, 999))
+        server.send(rng.choice([duplicate, new, padded(query)]))
     time.sleep(rng.choice([0, 0, 0.0003, 0.001, 0.01]))
 
-
-rng = random.Random(1)
-beacon = {"name": "A", "square": "FN31", "band": "20m", "cycle_seconds": 60}
-Path("beacons.json").write_text(json.dumps([beacon]))
 
 # After this, requests have to read from the disk, and openings are waiting to be closed.
 stop_after(fill)
