@@ -4,27 +4,18 @@
 To check an upgrade too, pass the path of an earlier build, which then saves the openings.
 """
 import itertools
-import json
-import os
 import random
-import socket
-import subprocess
 import sys
 import time
 from collections import namedtuple
-from pathlib import Path
 
-PORT = int(os.environ["PORT"])
+from harness import beacon, report, running, stamp
+
 NOW = int(time.time())
-IN_FLIGHT = 100
 CYCLE = 1800
 CHANNELS = [(square, band) for square in ["FN31", "JO62", "QF56"] for band in ["20m", "40m"]]
 
 Opening = namedtuple("Opening", "first source to band last")
-
-
-def stamp(seconds):
-    return time.strftime("%Y-%m-%dT%H:%M:%SZ", time.gmtime(seconds))
 
 
 def make_openings():
@@ -67,59 +58,39 @@ def total(openings):
     ]
 
 
-def start(program, log):
-    flags = ["--listen", f"127.0.0.1:{PORT}", "--beacons", "beacons.json", "--per-minute", "9999999"]
-    server = subprocess.Popen([program, *flags], stdout=subprocess.PIPE, stderr=log)
-    assert server.stdout.readline().startswith(b"listening on"), "the server didn't start"
-    return server
-
-
-def save_and_close(client, openings):
+def save_and_close(server, openings):
     heard = [(it, it.first) for it in openings]
     heard += [(it, it.last) for it in openings if it.last > it.first]
-    for at in range(0, len(heard), IN_FLIGHT):
-        batch = heard[at : at + IN_FLIGHT]
-        for it, second in batch:
-            client.send(f"REPORT {it.to} {it.source}/{it.band} {it.band} {stamp(second)} -9".encode())
-        assert {client.recv(2000) for _ in batch} == {b"OK\n"}
+    reports = [report(it.to, second, f"{it.source}/{it.band}", it.band) for it, second in heard]
+    server.expect_each(reports, "OK\n")
 
     # CURRENT needs more than one page while it has many to pass over that aren't closed yet.
     deadline = time.monotonic() + 60
-    while ask(client, "CURRENT") != ["OK 0"]:
+    while server.ask("CURRENT") != "OK 0\n":
         assert time.monotonic() < deadline, "closing didn't catch up"
         time.sleep(0.1)
 
 
-def ask(client, request):
-    client.send(request.ljust(1200).encode())
-    return client.recv(2000).decode().splitlines()
+def replies_to(server, query):
+    """Follows the cursors, sends each request twice, and yields the lines of each reply."""
+    for request, reply in server.follow(query):
+        assert server.ask(request) == reply, request
+        yield reply.splitlines()
 
 
-def replies_to(client, query):
-    """Follows the cursors, and sends each request twice."""
-    request = query
-    while True:
-        reply = ask(client, request)
-        assert ask(client, request) == reply, request
-        yield reply
-        if not reply[-1].startswith("MORE "):
-            return
-        request = f"{query} AFTER {reply[-1].removeprefix('MORE ')}"
-
-
-def check(client, words, expected):
-    pages = list(replies_to(client, f"PAST {words}"))
+def check(server, words, expected):
+    pages = list(replies_to(server, f"PAST {words}"))
     listed = [it for page in pages for it in page[1:] if not it.startswith("MORE ")]
     assert listed == [line(it) for it in expected], words
     assert len(pages) == max(1, -(-len(expected) // 8)), (words, len(pages))
 
-    *earlier, last = replies_to(client, f"TOTAL {words}")
+    *earlier, last = replies_to(server, f"TOTAL {words}")
     assert last == total(expected), (words, last)
     assert all(len(it) == 1 for it in earlier) and len(earlier) <= len(expected) // 100, words
     print(f"{words}: {len(expected)} in {len(pages)} pages, totaled in {len(earlier) + 1} requests")
 
 
-def check_every_mix(client, openings):
+def check_every_mix(server, openings):
     since, until = NOW - 3 * 3600 * 20, NOW - 3 * 3600 * 12
     for source, to, band in itertools.product(["*", "QF56"], ["*", "IO91"], ["*", "40m"]):
         matching = [
@@ -127,32 +98,20 @@ def check_every_mix(client, openings):
             for it in openings
             if source in ("*", it.source) and to in ("*", it.to) and band in ("*", it.band)
         ]
-        check(client, f"{source} {to} {band}", matching)
+        check(server, f"{source} {to} {band}", matching)
         check(
-            client,
+            server,
             f"{source} {to} {band} SINCE {stamp(since)} UNTIL {stamp(until)}",
             [it for it in matching if since <= it.first < until],
         )
 
 
-beacons = [
-    {"name": f"{square}/{band}".upper(), "square": square, "band": band, "cycle_seconds": CYCLE}
-    for square, band in CHANNELS
-]
-Path("beacons.json").write_text(json.dumps(beacons))
+beacons = [beacon(f"{square}/{band}".upper(), square, band, CYCLE) for square, band in CHANNELS]
 openings = make_openings()
 assert len(openings) == 12000
 
-with open("server.log", "w") as log, socket.socket(socket.AF_INET, socket.SOCK_DGRAM) as client:
-    client.settimeout(30)
-    client.connect(("127.0.0.1", PORT))
-    server = start(sys.argv[1] if len(sys.argv) > 1 else os.environ["PROGRAM"], log)
-    try:
-        save_and_close(client, openings)
-        server.kill()
-        server.wait()
-        server = start(os.environ["PROGRAM"], log)
-        check_every_mix(client, openings)
-    finally:
-        server.kill()
-        server.wait()
+with running(beacons, program=sys.argv[1] if len(sys.argv) > 1 else None) as server:
+    save_and_close(server, openings)
+
+with running(beacons) as server:
+    check_every_mix(server, openings)
