@@ -1,5 +1,9 @@
 #!/usr/bin/env python3
-"""Damages a saved table, and checks that the built server still answers every request."""
+"""Damages a saved table, and checks that the built server still answers every request.
+
+It also makes a backup and restores it, in both of the ways that README.md gives.
+"""
+import shutil
 import time
 from pathlib import Path
 
@@ -27,6 +31,8 @@ with running([beacon()]) as server:
     server.expect_each(REPORTS, "OK\n")
     server.stop()
 
+shutil.copytree("data", "backup")
+
 # The remembered reports come near the start, after the store's own records.
 table = min(Path("data").rglob("*.table"))
 damage(table, [20_000])
@@ -38,6 +44,11 @@ with running([beacon()]) as server:
 log = LOG.read_text()
 assert f"{table.name} is damaged" in log and "backup" in log, "the log doesn't say what to restore"
 
+shutil.copy("backup" / table.relative_to("data"), table)
+with running([beacon()]) as server:
+    server.expect_each(REPORTS, "DUPLICATE\n")
+    server.stop()
+
 # Now it's all through the rows and their indexes. The server wouldn't start with this much.
 with running([beacon()]) as server:
     damage(table, range(20_000, table.stat().st_size - 40, 10_000))
@@ -48,3 +59,8 @@ with running([beacon()]) as server:
     expect_some_down(server, [report(it, HEARD) for it in some], "DUPLICATE")
     expect_some_down(server, [report(it, HEARD, signal=5) for it in some], "OK")
     server.stop()
+
+shutil.rmtree("data")
+shutil.copytree("backup", "data")
+with running([beacon()]) as server:
+    server.expect_each(REPORTS, "DUPLICATE\n")
