@@ -117,8 +117,8 @@ pub fn find(
   Page { items }
 }
 
-// Returns the next openings that might be in the list. Current openings are in
-// order of channel, and past ones have the latest to begin first.
+// Returns the next openings that might be in the list. Current openings are in order of channel,
+// and past ones have the latest to begin first.
 fn candidates(
   openings: Openings,
   query: Query,
